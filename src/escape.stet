@@ -1,0 +1,155 @@
+// How a value is written in each place that can hold one.
+
+pub table Place | description: Str {
+  text          | "text"
+  attribute     | "an attribute"
+  whole_link    | "a link"
+  link_part     | "part of a link"
+}
+
+// Whether the byte could begin or end a tag, or an attribute's value.
+pub spec fn is_markup(byte: u8) -> Bool { byte is '<' | '>' | '"' | '\'' }
+
+// Whether the byte has no special meaning in any part of a link.
+fn is_unreserved(byte: u8) -> Bool {
+  byte is 'a'..='z' | 'A'..='Z' | '0'..='9' | '-' | '.' | '_' | '~'
+}
+
+// Whether the byte separates the parts of a link. `%` is here so that a link which is already
+// encoded isn't encoded again.
+fn is_link_punctuation(byte: u8) -> Bool {
+  byte is ':' | '/' | '?' | '#' | '[' | ']' | '@' | '%'
+    or byte is '!' | '$' | '&' | '\'' | '(' | ')' | '*' | '+' | ',' | ';' | '='
+}
+
+fn needs_percent(place: Place, byte: u8) -> Bool {
+  match place {
+    :text | :attribute => false
+    :whole_link => not is_unreserved(byte) and not is_link_punctuation(byte)
+    :link_part => not is_unreserved(byte)
+  }
+}
+
+fn hex_digit(digit: u8) -> u8 {
+  require digit < 16
+
+  if digit < 10 { '0' + digit } else { 'A' + (digit - 10) }
+}
+
+fn add_byte(edit out: List<u8>, place: Place, byte: u8) {
+  claim out == old out + spelling(place, byte)
+
+  if needs_percent(place, byte) {
+    out.extend(['%', hex_digit(byte / 16), hex_digit(byte % 16)])
+    return
+  }
+
+  match byte {
+    '&' => out.extend("&amp;")
+    '<' => out.extend("&lt;")
+    '>' => out.extend("&gt;")
+    '"' => out.extend("&quot;")
+    '\'' => out.extend("&#39;")
+    else => out.push(byte)
+  }
+}
+
+pub fn escape(place: Place, value: [u8]) -> List<u8> {
+  claim result == escaped(place, value)
+  claim every byte in result { not is_markup(byte) }
+
+  // Part of a link can't start another part, such as a folder, a query or a second parameter.
+  claim if place is :link_part {
+    every byte in result { byte is not ':' | '/' | '\\' | '?' | '#' | '&' | '=' | '@' }
+  }
+
+  var out = List<u8>()
+  for at, byte in value {
+    invariant out == escaped(place, value[..at])
+
+    add_byte(edit out, place, byte)
+  }
+
+  out
+}
+
+spec fn spelling(place: Place, byte: u8) -> [u8] {
+  if needs_percent(place, byte) { return ['%', hex_digit(byte / 16), hex_digit(byte % 16)] }
+  match byte {
+    '&' => "&amp;".bytes
+    '<' => "&lt;".bytes
+    '>' => "&gt;".bytes
+    '"' => "&quot;".bytes
+    '\'' => "&#39;".bytes
+    else => [byte]
+  }
+}
+
+pub spec fn escaped(place: Place, value: [u8]) -> [u8] {
+  claim every byte in result { not is_markup(byte) }
+  claim if place is :link_part {
+    every byte in result { byte is not ':' | '/' | '\\' | '?' | '#' | '&' | '=' | '@' }
+  }
+
+  last = value.last() else return []
+  escaped(place, value[..value.size - 1]) + spelling(place, last)
+}
+
+// What a browser reads from text or an attribute, for the references that `escape` writes.
+spec fn without_references(page: [u8]) -> [u8] {
+  match page {
+    [] => []
+    ['&', 'a', 'm', 'p', ';', ..] => ['&'] + without_references(page[5..])
+    ['&', 'l', 't', ';', ..] => ['<'] + without_references(page[4..])
+    ['&', 'g', 't', ';', ..] => ['>'] + without_references(page[4..])
+    ['&', 'q', 'u', 'o', 't', ';', ..] => ['"'] + without_references(page[6..])
+    ['&', '#', '3', '9', ';', ..] => ['\''] + without_references(page[5..])
+    [first, ..] => [first] + without_references(page[1..])
+  }
+}
+
+// What a server reads from one part of a link.
+spec fn without_percents(part: [u8]) -> [u8] {
+  first = part.first() else return []
+  if part is ['%', high, low, ..] and hex_value(high) is some(h) and hex_value(low) is some(l) {
+    return [h * 16 + l] + without_percents(part[3..])
+  }
+
+  [first] + without_percents(part[1..])
+}
+
+spec fn hex_value(digit: u8) -> u8? {
+  match digit {
+    '0'..='9' => digit - '0'
+    'A'..='F' => digit - 'A' + 10
+    else => none
+  }
+}
+
+// A value is escaped exactly once: decoding it once gives the value back.
+pub proof fn reads_back(value: [u8]) {
+  claim without_references(escaped(:text, value)) == value
+  claim without_references(escaped(:attribute, value)) == value
+  claim without_percents(escaped(:link_part, value)) == value
+
+  references_read_back(:text, value, [])
+  references_read_back(:attribute, value, [])
+  percents_read_back(value, [])
+}
+
+proof fn references_read_back(place: Place, value: [u8], rest: [u8]) {
+  require place is :text | :attribute
+  claim without_references(escaped(place, value) + rest) == value + without_references(rest)
+
+  if value.last() is some(last) {
+    references_read_back(place, value[..value.size - 1], spelling(place, last) + rest)
+  }
+}
+
+proof fn percents_read_back(value: [u8], rest: [u8]) {
+  claim without_percents(escaped(:link_part, value) + rest) == value + without_percents(rest)
+
+  if value.last() is some(last) {
+    percents_read_back(value[..value.size - 1], spelling(:link_part, last) + rest)
+  }
+}
