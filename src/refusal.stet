@@ -1,0 +1,22 @@
+// Why a value can't be written where a template puts it.
+
+pub type Refusal =
+  | in_tag
+  | in_comment
+  | in_unquoted_attribute(Text)
+  | in_code_attribute(Text)
+  | in_code_element(Text)
+  | in_reference
+  | chooses_script(Text)
+
+pub fn Refusal.message(self) -> Text {
+  match self {
+    :in_tag => "a value can't follow `<`, or name a tag or an attribute"
+    :in_comment => "a value can't go in an HTML comment or declaration"
+    :in_unquoted_attribute(name) => "put quotes around the {name} attribute, since it holds a value"
+    :in_code_attribute(name) => "a value can't go in the {name} attribute, which holds code"
+    :in_code_element(name) => "a value can't go inside <{name}>, where HTML's escapes don't work"
+    :in_reference => "this value would continue the `&` before it; write that as `&amp;`"
+    :chooses_script(tag) => "a value can't choose the address in <{tag}>, so it has to follow a `?`"
+  }
+}

@@ -1,0 +1,259 @@
+// Follows the page as a browser's tokenizer would, to know where the next byte lands.
+//
+// It reads the output and not the templates, so it makes no difference which layout, block or
+// fragment opened a tag. The modes are those of the HTML standard, merged where the difference
+// doesn't move the start or the end of anything.
+import ./escape { Place }
+import ./refusal { Refusal }
+
+pub table Quote | byte: u8 {
+  double        | '"'
+  single        | '\''
+}
+
+pub type Mode =
+  | text
+  | tag_open      // after <
+  | end_tag_open  // after </
+  | tag_name
+  | before_attribute
+  | attribute_name
+  | after_attribute_name
+  | before_value
+  | quoted_value(Quote)
+  | unquoted_value
+  | declaration  // after <!, <? or a </ with no name, such as a doctype
+  | comment
+  | cdata
+  | text_element          // in <title> or <textarea>, which hold text but no tags
+  | code_element(Script)  // in <script>, <style> and the like
+
+// After `<!--` and then `<script`, a `</script>` doesn't end a script.
+pub type Script = plain | in_comment | in_nested_script
+
+pub type Tracker {
+  pub readonly mode: Mode = :text,
+  recent: List<u8> = [],  // what has been read since the mode last changed
+  previous: u8 = 0,       // the last byte, whatever mode it was in
+  tag: Text = "",         // the latest tag's name, in lower case
+  is_end_tag: Bool = false,
+  attribute: Text = "",  // the latest attribute's name, in lower case
+  is_in_reference: Bool = false,
+  foreign_depth: Size = 0,  // how many <svg> and <math> elements are open
+}
+
+pub fn Tracker.new() -> Tracker { Tracker {} }
+
+fn is_space(byte: u8) -> Bool { byte is ' ' | '\t' | '\n' | '\r' | 0x0c }
+fn ends_name(byte: u8) -> Bool { is_space(byte) or byte is '/' | '>' }
+
+pub fn Tracker.read(edit self, markup: [u8]) {
+  for byte in markup { @read_byte(byte) }
+}
+
+fn Tracker.read_byte(edit self, byte: u8) {
+  next = @mode_after(byte)
+  @is_in_reference =
+    byte == '&' or (@is_in_reference and (byte.is_letter() or byte.is_digit() or byte == '#'))
+  if next == @mode { @recent.push(byte) } else { @change_mode(next, byte) }
+  @previous = byte
+}
+
+fn Tracker.change_mode(edit self, next: Mode, byte: u8) {
+  @note_end_of_mode(next)
+  @mode = next
+  @recent.clear()
+  if next is :tag_name | :attribute_name | :declaration { @recent.push(byte) }
+
+  // The dashes of a script's `<!--` count toward a `-->`.
+  if next is :code_element(:in_comment) and byte == '-' { @recent.extend("--") }
+}
+
+// Keeps what is needed later from the mode that has just ended.
+fn Tracker.note_end_of_mode(edit self, next: Mode) {
+  match @mode {
+    :tag_open => @is_end_tag = next is :end_tag_open
+    :tag_name => @tag = @recent_name()
+    :attribute_name => @attribute = @recent_name()
+    :text_element | :code_element(_) => @is_end_tag = true
+    else => {}
+  }
+
+  if next is :text and @is_in_tag() and @tag is "svg" | "math" {
+    if @is_end_tag {
+      if @foreign_depth > 0 { @foreign_depth -= 1 }
+    } else if not @is_self_closing() {
+      @foreign_depth += 1
+    }
+  }
+}
+
+fn Tracker.is_in_tag(self) -> Bool {
+  @mode is :tag_name | :before_attribute | :attribute_name | :after_attribute_name | :before_value
+    | :unquoted_value
+}
+
+fn Tracker.is_self_closing(self) -> Bool { @mode is :before_attribute and @previous == '/' }
+
+fn Tracker.recent_name(self) -> Text { @recent.lower_ascii().utf8_lossy() }
+
+fn Tracker.mode_after(self, byte: u8) -> Mode {
+  match @mode {
+    :text => if byte == '<' { :tag_open } else { :text }
+    :tag_open => match byte {
+      'a'..='z' | 'A'..='Z' => :tag_name
+      '/' => :end_tag_open
+      '!' | '?' => :declaration
+      '<' => :tag_open
+      else => :text
+    }
+    :end_tag_open => if byte.is_letter() {
+      :tag_name
+    } else if byte == '>' {
+      :text
+    } else {
+      :declaration
+    }
+    :quoted_value(quote) => if byte == quote.byte { :before_attribute } else { @mode }
+    :declaration | :comment | :cdata => @mode_in_declaration(byte)
+    :text_element => if @is_end_of_element(byte) { mode_after_name(byte) } else { @mode }
+    :code_element(script) => @mode_in_code(script, byte)
+    else => if byte == '>' { @mode_after_tag() } else { @mode_in_tag(byte) }
+  }
+}
+
+fn Tracker.mode_in_tag(self, byte: u8) -> Mode {
+  match @mode {
+    :tag_name => if ends_name(byte) { :before_attribute } else { :tag_name }
+    :before_attribute => if ends_name(byte) { :before_attribute } else { :attribute_name }
+    :attribute_name | :after_attribute_name => match byte {
+      '=' => :before_value
+      '/' => :before_attribute
+      else => if is_space(byte) { :after_attribute_name } else { :attribute_name }
+    }
+    :before_value => match byte {
+      '"' => :quoted_value(:double)
+      '\'' => :quoted_value(:single)
+      else => if is_space(byte) { :before_value } else { :unquoted_value }
+    }
+    else => if is_space(byte) { :before_attribute } else { :unquoted_value }
+  }
+}
+
+fn Tracker.mode_after_tag(self) -> Mode {
+  if @is_end_tag { return :text }
+  name = if @mode is :tag_name { @recent_name() } else { @tag }
+  match name {
+    "script" | "style" | "iframe" | "noembed" | "noframes" | "plaintext" | "xmp" =>
+      :code_element(:plain)
+
+    // In SVG and MathML these are ordinary elements, which can hold tags.
+    "title" | "textarea" if @foreign_depth == 0 => :text_element
+    else => :text
+  }
+}
+
+fn Tracker.mode_in_declaration(self, byte: u8) -> Mode {
+  match @mode {
+    :declaration if not @is_end_tag and byte == '-' and @recent == "!-".bytes => :comment
+    :declaration
+      if not @is_end_tag and byte == '[' and @recent == "![CDATA".bytes => if @foreign_depth > 0 {
+        :cdata
+      } else {
+        :declaration
+      }
+    :declaration if byte == '>' => :text
+
+    // `<!-->` and `<!--->` are whole comments.
+    :comment if byte == '>' and (@recent is [] | ['-'] or @has_just_read("--")) => :text
+    :comment if byte == '>' and @has_just_read("--!") => :text
+    :cdata if byte == '>' and @has_just_read("]]") => :text
+    else => @mode
+  }
+}
+
+fn Tracker.mode_in_code(self, script: Script, byte: u8) -> Mode {
+  if @is_end_of_element(byte) {
+    return if script is :in_nested_script {
+      :code_element(:in_comment)
+    } else {
+      mode_after_name(byte)
+    }
+  }
+
+  if @tag != "script" { return @mode }
+  match script {
+    :plain if byte == '-' and @has_just_read("<!-") => :code_element(:in_comment)
+    :in_comment if ends_name(byte) and @has_just_read("<script") => :code_element(:in_nested_script)
+    _ if byte == '>' and @has_just_read("--") => :code_element(:plain)
+    else => @mode
+  }
+}
+
+fn mode_after_name(byte: u8) -> Mode {
+  if byte == '>' { :text } else { :before_attribute }
+}
+
+fn Tracker.is_end_of_element(self, byte: u8) -> Bool {
+  ends_name(byte) and @has_just_read("</{@tag}")
+}
+
+fn Tracker.has_just_read(self, text: [u8]) -> Bool {
+  @recent.last_items(text.size).equals_no_case_ascii(text)
+}
+
+// Returns how a value has to be escaped here, or fails if no escape would make it safe.
+pub fn Tracker.place(self) -> Place fails Refusal {
+  place: Place = match @mode {
+    :text => :text
+    :text_element => if @has_begun_end_tag() { fail Refusal.in_tag } else { :text }
+    :quoted_value(_) => @place_in_attribute()
+    :before_value | :unquoted_value => fail Refusal.in_unquoted_attribute(@attribute)
+    :declaration | :comment | :cdata => fail Refusal.in_comment
+    :code_element(_) => fail Refusal.in_code_element(@tag)
+    :tag_open | :end_tag_open | :tag_name => fail Refusal.in_tag
+    :before_attribute | :attribute_name | :after_attribute_name => fail Refusal.in_tag
+  }
+
+  if @is_in_reference { fail Refusal.in_reference }
+  place
+}
+
+fn Tracker.has_begun_end_tag(self) -> Bool {
+  end_tag = "</{@tag}"
+  for size in 1..=end_tag.size {
+    if @has_just_read(end_tag.bytes[..size]) { return true }
+  }
+
+  false
+}
+
+fn Tracker.place_in_attribute(self) -> Place {
+  match attribute_kind(@tag, @attribute) {
+    :plain => :attribute
+    :link => if @recent.all(is_space) { :whole_link } else { :link_part }
+    :script_link => if @recent.has('?') { :link_part } else { fail Refusal.chooses_script(@tag) }
+    :code => fail Refusal.in_code_attribute(@attribute)
+  }
+}
+
+type AttributeKind =
+  | plain
+  | link
+  | script_link  // a link that decides which code the page loads
+  | code
+
+fn attribute_kind(tag: Str, attribute: Str) -> AttributeKind {
+  if attribute.starts_with("on") { :code } else { kind_by_name(tag, attribute) }
+}
+
+table kind_by_name(tag: Str, attribute: Str) -> AttributeKind {
+  _                             | "style" or "srcdoc"             => :code
+  // These SVG elements set another attribute, which may be a link.
+  "set" or "animate"            | "attributename" or "to" or "from" or "by" or "values" => :code
+  "script" or "base" or "embed" | "src" or "href" or "xlink:href" => :script_link
+  "object"                      | "data" or "codebase"            => :script_link
+  _                             | "href" or "xlink:href" or "src" or "action" or "formaction" => :link
+  _                             | "cite" or "poster" or "background" or "longdesc" or "manifest" or "ping" => :link
+  _                             | _                               => :plain
+}
