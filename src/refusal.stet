@@ -8,6 +8,8 @@ pub type Refusal =
   | in_code_element(Text)
   | in_reference
   | chooses_script(Text)
+  | unsafe_scheme(Text)
+  | leaves_site(Text)
 
 pub fn Refusal.message(self) -> Text {
   match self {
@@ -18,5 +20,7 @@ pub fn Refusal.message(self) -> Text {
     :in_code_element(name) => "a value can't go inside <{name}>, where HTML's escapes don't work"
     :in_reference => "this value would continue the `&` before it; write that as `&amp;`"
     :chooses_script(tag) => "a value can't choose the address in <{tag}>, so it has to follow a `?`"
+    :unsafe_scheme(scheme) => "a value can't make, or be part of, a link that begins with {scheme}:"
+    :leaves_site(link) => "an empty value makes this link lead to another site: {link}"
   }
 }

@@ -3,7 +3,8 @@
 // It reads the output and not the templates, so it makes no difference which layout, block or
 // fragment opened a tag. The modes are those of the HTML standard, merged where the difference
 // doesn't move the start or the end of anything.
-import ./escape { Place }
+import ./escape { Place, escape, escaped }
+import ./links { check_link }
 import ./refusal { Refusal }
 
 pub table Quote | byte: u8 {
@@ -26,6 +27,7 @@ pub type Mode =
   | comment
   | cdata
   | text_element          // in <title> or <textarea>, which hold text but no tags
+  | text_element_tag      // after a < there, which may begin the end tag
   | code_element(Script)  // in <script>, <style> and the like
 
 // After `<!--` and then `<script`, a `</script>` doesn't end a script.
@@ -39,7 +41,8 @@ pub type Tracker {
   is_end_tag: Bool = false,
   attribute: Text = "",  // the latest attribute's name, in lower case
   is_in_reference: Bool = false,
-  foreign_depth: Size = 0,  // how many <svg> and <math> elements are open
+  first_value_at: Size? = none,  // where in `recent` the first value begins, in a link
+  foreign_depth: Size = 0,       // how many <svg> and <math> elements are open
 }
 
 pub fn Tracker.new() -> Tracker { Tracker {} }
@@ -47,8 +50,36 @@ pub fn Tracker.new() -> Tracker { Tracker {} }
 fn is_space(byte: u8) -> Bool { byte is ' ' | '\t' | '\n' | '\r' | 0x0c }
 fn ends_name(byte: u8) -> Bool { is_space(byte) or byte is '/' | '>' }
 
-pub fn Tracker.read(edit self, markup: [u8]) {
-  for byte in markup { @read_byte(byte) }
+// Reads a template's own text. Fails if that ends a link which a value has made unsafe.
+pub fn Tracker.read(edit self, markup: [u8]) fails Refusal {
+  for byte in markup {
+    if @first_value_at is some(at) and @mode is :quoted_value(quote) and byte == quote.byte {
+      check_link(@recent, at)
+      @first_value_at = none
+    }
+
+    @read_byte(byte)
+  }
+}
+
+// Escapes a value for this position and moves past it. Returns the place, and the bytes to write.
+pub fn Tracker.read_value(edit self, value: [u8]) -> (Place, List<u8>) fails Refusal {
+  claim if succeeds {
+    result.0 == (old self).place() and result.1 == escaped(result.0, value)
+  }
+
+  // A value only lands in text or between an attribute's quotes, and never leaves them.
+  claim if succeeds { @mode is :text | :text_element | :quoted_value(_) }
+  claim @mode == old @mode
+
+  place = @place()
+  if place is :whole_link | :link_part and @first_value_at is none {
+    @first_value_at = @recent.size
+  }
+
+  bytes = escape(place, value)
+  for byte in bytes { @read_byte(byte) }
+  (place, bytes)
 }
 
 fn Tracker.read_byte(edit self, byte: u8) {
@@ -63,7 +94,7 @@ fn Tracker.change_mode(edit self, next: Mode, byte: u8) {
   @note_end_of_mode(next)
   @mode = next
   @recent.clear()
-  if next is :tag_name | :attribute_name | :declaration { @recent.push(byte) }
+  if next is :tag_name | :attribute_name | :declaration | :text_element_tag { @recent.push(byte) }
 
   // The dashes of a script's `<!--` count toward a `-->`.
   if next is :code_element(:in_comment) and byte == '-' { @recent.extend("--") }
@@ -75,7 +106,7 @@ fn Tracker.note_end_of_mode(edit self, next: Mode) {
     :tag_open => @is_end_tag = next is :end_tag_open
     :tag_name => @tag = @recent_name()
     :attribute_name => @attribute = @recent_name()
-    :text_element | :code_element(_) => @is_end_tag = true
+    :text_element_tag | :code_element(_) => @is_end_tag = true
     else => {}
   }
 
@@ -116,7 +147,9 @@ fn Tracker.mode_after(self, byte: u8) -> Mode {
     }
     :quoted_value(quote) => if byte == quote.byte { :before_attribute } else { @mode }
     :declaration | :comment | :cdata => @mode_in_declaration(byte)
-    :text_element => if @is_end_of_element(byte) { mode_after_name(byte) } else { @mode }
+    :text_element => if byte == '<' { :text_element_tag } else { :text_element }
+    :text_element_tag if @is_end_of_element(byte) => mode_after_name(byte)
+    :text_element_tag => if byte.is_letter() or byte is '<' | '/' { @mode } else { :text_element }
     :code_element(script) => @mode_in_code(script, byte)
     else => if byte == '>' { @mode_after_tag() } else { @mode_in_tag(byte) }
   }
@@ -205,13 +238,12 @@ fn Tracker.has_just_read(self, text: [u8]) -> Bool {
 // Returns how a value has to be escaped here, or fails if no escape would make it safe.
 pub fn Tracker.place(self) -> Place fails Refusal {
   place: Place = match @mode {
-    :text => :text
-    :text_element => if @has_begun_end_tag() { fail Refusal.in_tag } else { :text }
+    :text | :text_element => :text
     :quoted_value(_) => @place_in_attribute()
     :before_value | :unquoted_value => fail Refusal.in_unquoted_attribute(@attribute)
     :declaration | :comment | :cdata => fail Refusal.in_comment
     :code_element(_) => fail Refusal.in_code_element(@tag)
-    :tag_open | :end_tag_open | :tag_name => fail Refusal.in_tag
+    :tag_open | :end_tag_open | :tag_name | :text_element_tag => fail Refusal.in_tag
     :before_attribute | :attribute_name | :after_attribute_name => fail Refusal.in_tag
   }
 
@@ -219,19 +251,14 @@ pub fn Tracker.place(self) -> Place fails Refusal {
   place
 }
 
-fn Tracker.has_begun_end_tag(self) -> Bool {
-  end_tag = "</{@tag}"
-  for size in 1..=end_tag.size {
-    if @has_just_read(end_tag.bytes[..size]) { return true }
-  }
-
-  false
-}
-
 fn Tracker.place_in_attribute(self) -> Place {
   match attribute_kind(@tag, @attribute) {
     :plain => :attribute
-    :link => if @recent.all(is_space) { :whole_link } else { :link_part }
+    :link => if @first_value_at is none and @recent.all(is_space) {
+      :whole_link
+    } else {
+      :link_part
+    }
     :script_link => if @recent.has('?') { :link_part } else { fail Refusal.chooses_script(@tag) }
     :code => fail Refusal.in_code_attribute(@attribute)
   }

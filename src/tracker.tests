@@ -107,3 +107,48 @@ test "the tracker agrees with the library's tokenizer" (scraps: List<Scrap>) {
     expect found == place or (found is none and place is :attribute)
   }
 }
+
+// Writes the values in place of each `$` in a link, and returns the attribute's value.
+fn link_from(pattern: Str, values: [Str]) -> Text {
+  var tracker = Tracker.new(), link = List<u8>()
+  tracker.read(`<a href="`)
+  for index, markup in pattern.split('$').list() {
+    if index > 0 { link.append(tracker.read_value(values[index - 1]).1) }
+    tracker.read(markup)
+    link.extend(markup)
+  }
+
+  tracker.read(`">`)
+  link.utf8_lossy()
+}
+
+test link_from {
+  "$", ["HTTPS://a.test/?b=1&c=2"]            => "HTTPS://a.test/?b=1&amp;c=2"
+  "$", ["mailto:ann@a.test"]                  => "mailto:ann@a.test"
+  "$", ["../notes/10:30"]                     => "../notes/10:30"
+  "$", [" javascript:x"]                      => "%20javascript:x"
+  "$", ["java\tscript:x"]                     => "java%09script:x"
+  "$", ["javascript&colon;x"]                 => "javascript&amp;colon;x"
+  "$/$?q=$", ["https://a.test", "a/b", "c&d"] => "https://a.test/a%2Fb?q=c%26d"
+  "$$", ["", "javascript:x"]                  => "javascript%3Ax"
+  "$://a.test", ["https"]                     => "https://a.test"
+  "sms:$", ["+1"]                             => "sms:%2B1"
+  "javascript:print()", []                    => "javascript:print()"
+}
+
+test "a value can't make a link into a script, even with the template's help" {
+  expect link_from(each("$", " $", "\n$"), ["JavaScript:x"]) fails :unsafe_scheme("javascript")
+  expect link_from(each("$:x", "$&colon;x", "$\t&#58;x"), ["javascript"]) fails :unsafe_scheme(
+    "javascript"
+  )
+  expect link_from("$$:x", ["java", "script"]) fails :unsafe_scheme("javascript")
+  expect link_from("java$:x", ["script"]) fails :unsafe_scheme("javascript")
+  expect link_from("$ javascript:f('$')", ["", "x"]) fails :unsafe_scheme("javascript")
+  expect link_from("javascript:f('$')", ["x"]) fails :unsafe_scheme("javascript")
+  expect link_from("$", ["data:text/html,x"]) fails :unsafe_scheme("data")
+  expect link_from("$", ["file:///x"]) fails :unsafe_scheme("file")
+}
+
+test "an empty value can't make a path into a host" {
+  expect link_from("/$/$", ["", "a.test"]) fails :leaves_site("//a.test")
+}
