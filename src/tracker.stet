@@ -251,6 +251,16 @@ pub fn Tracker.place(self) -> Place fails Refusal {
   place
 }
 
+// Names what a page would leave open if it ended here.
+pub fn Tracker.unfinished_part(self) -> Text {
+  match @mode {
+    :declaration | :comment | :cdata => "an HTML comment or declaration"
+    :text_element | :text_element_tag | :code_element(_) => "<{@tag}>"
+    :quoted_value(_) => "the {@attribute} attribute of <{@tag}>"
+    else => "a tag"
+  }
+}
+
 fn Tracker.place_in_attribute(self) -> Place {
   match attribute_kind(@tag, @attribute) {
     :plain => :attribute

@@ -1,0 +1,47 @@
+// Where something came from, both for explaining a page and for error messages.
+
+// A line of a template, counted from 1.
+pub data Source { template: Frozen<Text>, line: Int }
+
+pub fn Source.text(self) -> Text { "{@template.value}:{@line}" }
+
+// The tags that were followed to reach a line, innermost first. The pieces of a page share these.
+pub type Trail = Frozen<Step>?
+pub data Step { tag: Text, source: Source, outer: Trail }
+
+pub data Origin { source: Source, trail: Trail = none }
+
+// Returns the trail for whatever the tag at this origin leads to.
+pub fn Origin.follow(self, take tag: Text) -> Trail {
+  Frozen.of(Step { tag, source: @source, outer: @trail })
+}
+
+pub fn Origin.steps(self) -> List<Text> {
+  var lines = List<Text>(), rest = @trail
+  while rest is some(step) {
+    lines.push("via {step.tag} at {step.source.text()}")
+    rest = step.outer
+  }
+
+  lines
+}
+
+// A mistake in a template, or in how it uses the data.
+pub data Problem { origin: Origin, message: Text }
+
+pub fn Origin.problem(self, take message: Text) -> Problem { Problem { origin: self, message } }
+
+pub fn Source.problem(self, take message: Text) -> Problem {
+  Origin { source: self }.problem(message)
+}
+
+// An endless recursion has a very long trail, whose first few steps show the cycle.
+const steps_shown = 10
+
+pub fn Problem.text(self) -> Text {
+  var text = "{@origin.source.text()}: {@message}"
+  steps = @origin.steps()
+  for step in steps.first_items(steps_shown) { text.add("\n  {step}") }
+  if steps.size > steps_shown { text.add("\n  and {steps.size - steps_shown} more") }
+  text
+}
