@@ -1,6 +1,6 @@
-// Splits a template into text and tags.
+// Splits a template into text and tags, and drops the whitespace that only lays out the tags.
 import scan { LineIndex, ParseError, Scanner }
-import ./expression { Expression, parse_expression }
+import ./expression { Expression, name_bytes, parse_expression, parse_variable_name }
 import ./origin { Problem, Source }
 
 pub data Token { source: Source, kind: Kind }
@@ -8,47 +8,124 @@ pub data Token { source: Source, kind: Kind }
 pub type Kind =
   | text(Text)  // never more than one line, so that it has one source
   | print(Expression)
+  | if_tag(Expression)
+  | for_tag(name: Text, items: Expression)
+  | closer(Closer)
+
+// A tag that ends a body, and may begin the next.
+pub type Closer = elif_tag(Expression) | else_tag | end_tag(name: Text)
+
+pub fn Closer.word(self) -> Text {
+  match self {
+    :elif_tag(_) => "elif"
+    :else_tag => "else"
+    :end_tag(name) => "end{name}"
+  }
+}
+
+// What stands between two runs of text.
+type Markup = token(Kind) | comment | verbatim | end_verbatim
+
+// Whether a line that has nothing else on it is left out of the page.
+table hides_its_line(markup: Markup) -> Bool {
+  :token(:print(_)) => false
+  else              => true
+}
 
 pub fn tokenize(name: Str, text: Str) -> List<Token> fails Problem {
   template = Frozen.of(copy name)
-  var lexer = Lexer { template, input: scan.new(text), lines: LineIndex.new(text) }
+  source = text.trim_prefix("\u{feff}")
+  var lexer = Lexer { template, input: scan.new(source), lines: LineIndex.new(source) }
   lexer.read_all() catch e { fail Source { template, line: e.line }.problem(e.message) }
   take lexer.tokens
 }
 
-type Lexer { template: Frozen<Text>, input: Scanner, lines: LineIndex, tokens: List<Token> = [] }
+type Lexer {
+  template: Frozen<Text>,
+  input: Scanner,
+  lines: LineIndex,
+  tokens: List<Token> = [],
+  verbatim_start: Size? = none,
+}
+
+const spaces = ascii_set(" \t")
+const whitespace = ascii_set(" \t\r\n")
 
 fn Lexer.read_all(edit self) fails ParseError {
-  _ = @input.eat("\u{feff}")
   while not @input.is_at_end() {
     text_start = @input.offset()
     @skip_text()
-    @add_text(text_start, @input.offset())
-    if not @input.is_at_end() { @read_markup() }
+    if @input.is_at_end() {
+      @add_text(text_start, @input.offset())
+    } else {
+      @read_markup(text_start)
+    }
+  }
+
+  if @verbatim_start is some(start) {
+    fail @input.error_at(start, "this `verbatim` has no `endverbatim`")
   }
 }
 
 fn Lexer.skip_text(edit self) {
   loop {
     _ = @input.eat_until('{')
-    if @input.rest.bytes is [] | ['{', '{' | '#', ..] { return }
+    if @input.is_at_end() or @is_at_markup() { return }
     _ = @input.eat("\{")
   }
 }
 
-fn Lexer.read_markup(edit self) {
+fn Lexer.is_at_markup(self) -> Bool {
+  if @verbatim_start is none { return @input.rest.bytes is ['{', '{' | '%' | '#', ..] }
+  var ahead = copy @input
+  (ahead.eat("\{%-") or ahead.eat("\{%")) and ahead.eat_keyword("endverbatim", name_bytes)
+}
+
+// Reads a tag or a comment, and adds it after the text that began at `text_start`.
+fn Lexer.read_markup(edit self, text_start: Size) {
   start = @input.offset()
-  if @input.eat("\{#") {
-    _ = @input.eat_until_text("#}")
-    if not @input.eat("#}") {
-      fail @input.error_at(start, "this comment has no closing #}")
-    }
-  } else {
-    _ = @input.eat("\{\{")
-    expression = parse_expression(edit @input)
-    @input.expect_token("}}")
-    @add(start, :print(expression))
+  markup = parse_markup(edit @input)
+  written = @input.text_since(start)
+
+  var text = @input.text[text_start..start]
+  if hides_its_line(markup) and @is_alone_on_line(start) {
+    text = without_trailing(text, spaces)
+    _ = @input.eat_until('\n')
+    _ = @input.eat("\n")
   }
+
+  if begins_with_dash(written[2..]) { text = without_trailing(text, whitespace) }
+  if written[..written.size - 2].ends_with("-") { @input.skip_while(whitespace) }
+  @add_text(text_start, text_start + text.size)
+
+  match take markup {
+    :token(kind) => @add(start, kind)
+    :comment => {}
+    :verbatim => @verbatim_start = start
+    :end_verbatim => if @verbatim_start.take() is none {
+      fail @input.error_at(start, "unexpected `endverbatim`")
+    }
+  }
+}
+
+// Whether the markup that began at `start`, and has just been read, has its line to itself.
+fn Lexer.is_alone_on_line(self, start: Size) -> Bool {
+  before = without_trailing(@input.text[..start], spaces)
+  after = @input.rest[@input.rest.skip(0, spaces)..]
+  (before.is_empty() or before.ends_with("\n"))
+    and after.bytes is [] | ['\n', ..] | ['\r', '\n', ..]
+}
+
+fn without_trailing(text: Str, set: AsciiSet) -> Str {
+  from text
+
+  last = text.bytes.find_last_where(byte => not set.has(byte)) else return ""
+  text[..last + 1]
+}
+
+// The dash needs whitespace after it, so that `{{-1}}` is a number.
+fn begins_with_dash(inside: Str) -> Bool {
+  inside.bytes is ['-', next, ..] and whitespace.has(next)
 }
 
 fn Lexer.add_text(edit self, start: Size, end: Size) {
@@ -62,4 +139,53 @@ fn Lexer.add_text(edit self, start: Size, end: Size) {
 
 fn Lexer.add(edit self, offset: Size, take kind: Kind) {
   @tokens.push(Token { source: Source { template: @template, line: @lines.line_at(offset) }, kind })
+}
+
+fn parse_markup(edit input: Scanner) -> Markup {
+  start = input.offset()
+  if input.eat("\{#") {
+    _ = input.eat_until_text("#}")
+    if not input.eat("#}") { fail input.error_at(start, "this comment has no closing #}") }
+    return :comment
+  }
+
+  is_print = input.eat("\{\{")
+  if not is_print { input.expect_token("\{%") }
+  if begins_with_dash(input.rest) { input.expect_token("-") }
+  markup: Markup = if is_print {
+    :token(:print(parse_expression(edit input)))
+  } else {
+    parse_tag(edit input)
+  }
+
+  end = if is_print { "}}" } else { "%}" }
+  if not input.eat_token("-{end}") { input.expect_token(end) }
+  markup
+}
+
+fn parse_tag(edit input: Scanner) -> Markup {
+  word = input.eat_word(name_bytes)
+  kind: Kind = match word {
+    "if" => :if_tag(parse_expression(edit input))
+    "elif" => :closer(:elif_tag(parse_expression(edit input)))
+    "else" => :closer(:else_tag)
+    "for" => parse_for(edit input)
+    "endif" | "endfor" => :closer(:end_tag(word.trim_prefix("end")))
+    "verbatim" => return :verbatim
+    "endverbatim" => return :end_verbatim
+    "" => fail input.error("expected the name of a tag")
+    else => fail input.error("there is no tag named `{word}`")
+  }
+
+  :token(kind)
+}
+
+fn parse_for(edit input: Scanner) -> Kind {
+  name = parse_variable_name(edit input)
+  if name == "loop" {
+    fail input.error("`loop` is taken: it holds the position in the list")
+  }
+
+  if not input.eat_keyword("in", name_bytes) { fail input.error("expected `in`") }
+  :for_tag(name, parse_expression(edit input))
 }
