@@ -1,6 +1,8 @@
 // Splits a template into text and tags, and drops the whitespace that only lays out the tags.
 import scan { LineIndex, ParseError, Scanner }
-import ./expression { Expression, name_bytes, parse_expression, parse_variable_name }
+import ./expression {
+  Expression, name_bytes, parse_expression, parse_name, parse_string, parse_variable_name,
+}
 import ./origin { Problem, Source }
 
 pub data Token { source: Source, kind: Kind }
@@ -10,6 +12,9 @@ pub type Kind =
   | print(Expression)
   | if_tag(Expression)
   | for_tag(name: Text, items: Expression)
+  | extends_tag(layout: Text)
+  | block_tag(name: Text)
+  | parent_tag
   | closer(Closer)
 
 // A tag that ends a body, and may begin the next.
@@ -28,8 +33,8 @@ type Markup = token(Kind) | comment | verbatim | end_verbatim
 
 // Whether a line that has nothing else on it is left out of the page.
 table hides_its_line(markup: Markup) -> Bool {
-  :token(:print(_)) => false
-  else              => true
+  :token(:print(_) | :parent_tag) => false
+  else                            => true
 }
 
 pub fn tokenize(name: Str, text: Str) -> List<Token> fails Problem {
@@ -170,7 +175,10 @@ fn parse_tag(edit input: Scanner) -> Markup {
     "elif" => :closer(:elif_tag(parse_expression(edit input)))
     "else" => :closer(:else_tag)
     "for" => parse_for(edit input)
-    "endif" | "endfor" => :closer(:end_tag(word.trim_prefix("end")))
+    "extends" => :extends_tag(parse_string(edit input))
+    "block" => :block_tag(parse_name(edit input))
+    "parent" => :parent_tag
+    "endif" | "endfor" | "endblock" => :closer(:end_tag(word.trim_prefix("end")))
     "verbatim" => return :verbatim
     "endverbatim" => return :end_verbatim
     "" => fail input.error("expected the name of a tag")

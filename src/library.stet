@@ -1,23 +1,75 @@
-// The templates that a page needs.
+// The templates that a page needs, read and checked against each other before any is rendered.
+import ./lineage { Lineage }
+import ./origin { Problem }
 import ./template { Template }
 
 pub data Unreadable { name: Text, reason: Text }
 
 pub fn Unreadable.text(self) -> Text { "can't read the template \"{@name}\": {@reason}" }
 
-pub type Library { templates: Map<Text, Template> }
+type Templates = Map<Text, Frozen<Template>>
 
-// `read` returns the text of the template with a given name.
-pub fn Library.load(page_name: Str, read: fn(Str) -> Text fails Unreadable) -> Library {
-  var library = Library { templates: Map() }
-  library.templates[page_name] = Template.parse(page_name, read(page_name))
+pub type Library { lineages: Map<Text, Frozen<Lineage>> }
+
+// `read` returns the text of the template with a given name. This only fails with Unreadable for
+// the page itself, since any other name is a mistake in the template that has it.
+pub fn Library.load(page_name: Str, read: fn(Str) -> Text fails Unreadable) -> Library
+    fails Problem | Unreadable {
+  templates = read_all(page_name, read)
+  var library = Library { lineages: Map() }
+  for name, template in templates {
+    lineage = lineage_of(template, templates)
+    check_overrides(lineage)
+    library.lineages[name] = Frozen.of(lineage)
+  }
+
   library
 }
 
-pub fn Library.names(self) -> List<Text> { @templates.keys() }
+pub fn Library.names(self) -> List<Text> { @lineages.keys() }
 
-pub fn Library.template(self, name: Str) -> read Template {
-  from self
+pub fn Library.lineage(self, name: Str) -> Frozen<Lineage> {
+  @lineages.get(name) else panic("`load` reads every template that is named")
+}
 
-  @templates.get(name) else panic("`load` reads every template that is named")
+fn read_all(page_name: Str, read: fn(Str) -> Text fails Unreadable) -> Templates {
+  page = Template.parse(page_name, read(page_name))
+  var templates = Templates(), wanted = page.references()
+  templates[page_name] = Frozen.of(page)
+  while wanted.pop() is some(reference) {
+    if templates.has(reference.name) { continue }
+    text = read(reference.name) catch e { fail reference.source.problem(e.text()) }
+    template = Template.parse(reference.name, text)
+    wanted.append(template.references())
+    templates[reference.name] = Frozen.of(template)
+  }
+
+  templates
+}
+
+fn lineage_of(template: Frozen<Template>, templates: Templates) -> Lineage fails Problem {
+  var lineage = Lineage { templates: [template] }, seen = Set<Text>(), next = template.layout
+  while next is some(layout) {
+    if seen.has(layout.name) {
+      fail layout.source.problem("\"{layout.name}\" extends itself, by way of this line")
+    }
+
+    seen.add(layout.name)
+    found = templates.get(layout.name) else panic("`read_all` reads every layout")
+    lineage.templates.push(found)
+    next = found.layout
+  }
+
+  lineage
+}
+
+// A block that replaces nothing would never be shown, so its name is probably misspelled.
+fn check_overrides(lineage: Lineage) fails Problem {
+  template = lineage.templates[0]
+  if template.layout is none { return }
+  for node in template.body {
+    if node.action is :block(name) and lineage.parent_level(name, 0) is none {
+      fail node.source.problem("no layout above this template has a block named `{name}`")
+    }
+  }
 }

@@ -1,6 +1,7 @@
 // Walks the templates and writes the page.
 import ./expression { Expression }
 import ./library { Library }
+import ./lineage { Lineage }
 import ./origin { Origin, Problem, Source, Trail }
 import ./page { Page }
 import ./template { Branch, Loop, Node }
@@ -8,13 +9,22 @@ import ./value { Value, Variables, describe }
 
 pub fn render(library: Library, page_name: Str, variables: Variables) -> Page fails Problem {
   var renderer = Renderer { page: Page.new() }
-  renderer.body(library.template(page_name).body, Scope { variables })
+  renderer.template(Scope { lineage: library.lineage(page_name), variables })
   renderer.page.check_end()
   take renderer.page
 }
 
 // All that gives a template's text its meaning at one point.
-data Scope { variables: Variables, trail: Trail = none }
+data Scope {
+  lineage: Frozen<Lineage>,
+  variables: Variables,
+  block: Version? = none,  // the innermost block
+  trail: Trail = none,
+}
+
+// One template's version of a block. Every version gets the variables of the place where the block
+// is shown, so a loop around `parent` doesn't change what the parent sees.
+data Version { name: Text, level: Size, variables: Variables }
 
 fn Scope.at(self, source: Source) -> Origin { Origin { source, trail: @trail } }
 
@@ -24,11 +34,26 @@ fn Scope.evaluate(self, source: Source, expression: Expression) -> Value fails P
 
 type Renderer { page: Page }
 
+// Renders the last layout of the scope's lineage, whose blocks bring in the other templates.
+fn Renderer.template(edit self, scope: Scope) {
+  var trail = scope.trail
+  for template in scope.lineage.templates {
+    layout = template.layout else return @body(template.body, Scope { ..scope, trail })
+    trail = Origin { source: layout.source, trail }.follow("extends \"{layout.name}\"")
+  }
+}
+
 fn Renderer.body(edit self, nodes: [Node], scope: Scope) fails Problem {
-  for node in nodes { @node(node, scope) }
+  for node in nodes {
+    @node(node, scope) catch TooDeep(_) {
+      fail scope.at(node.source).problem("this is nested too deeply, and may lead back to itself")
+    }
+  }
 }
 
 fn Renderer.node(edit self, node: Node, scope: Scope) {
+  max_depth 3000
+
   origin = scope.at(node.source)
   match node.action {
     :text(text) => @page.add_markup(text, origin)
@@ -38,7 +63,30 @@ fn Renderer.node(edit self, node: Node, scope: Scope) {
     }
     :choose(branches, otherwise) => @choose(branches, otherwise, scope)
     :repeat(repeated) => @repeat(repeated, origin, scope)
+    :block(name) => @block(name, origin, scope)
+    :parent => @parent(origin, scope)
   }
+}
+
+fn Renderer.block(edit self, name: Str, origin: Origin, scope: Scope) {
+  level = scope.lineage.winning_level(name) else panic("the tag's own template has this block")
+  @version(
+    Version { name, level, variables: scope.variables },
+    origin.follow("block {name}"),
+    scope,
+  )
+}
+
+fn Renderer.parent(edit self, origin: Origin, scope: Scope) {
+  block = scope.block else panic("the parser only allows `parent` inside a block")
+  level = scope.lineage.parent_level(block.name, block.level)
+    else fail origin.problem("no layout above this template has a block named `{block.name}`")
+  @version(Version { ..block, level }, origin.follow("parent"), scope)
+}
+
+fn Renderer.version(edit self, block: Version, trail: Trail, scope: Scope) {
+  body = scope.lineage.templates[block.level].blocks[block.name]
+  @body(body, Scope { ..scope, variables: block.variables, block, trail })
 }
 
 fn Renderer.choose(edit self, branches: [Branch], otherwise: [Node], scope: Scope) {

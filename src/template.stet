@@ -10,24 +10,61 @@ pub type Action =
   | print(Expression)
   | choose(List<Branch>, otherwise: List<Node>)
   | repeat(Loop)
+  | block(name: Text)
+  | parent
 
 pub data Branch { source: Source, condition: Expression, body: List<Node> }
 pub data Loop { name: Text, items: Expression, body: List<Node>, if_empty: List<Node> }
 
-pub data Template { body: List<Node> = [] }
+// A tag's mention of another template.
+pub data Reference { source: Source, name: Text }
+
+pub data Template {
+  layout: Reference? = none,
+  body: List<Node> = [],
+  blocks: Map<Text, List<Node>> = Map(),  // the body of every block, however deeply it's nested
+}
 
 pub fn Template.parse(name: Str, text: Str) -> Template fails Problem {
   var parser = Parser { reversed_tokens: tokenize(name, text) }
   parser.reversed_tokens.reverse()
+  layout = parser.layout()
   body = parser.body()
   if parser.reversed_tokens.last() is some(Token { source, kind: :closer(closer) }) {
     fail source.problem("unexpected `{closer.word()}`")
   }
 
-  Template { body }
+  if layout is not none
+      and body.first_where(node => not node.is_blank() and node.action is not :block(_))
+        is some(stray) {
+    fail stray.source.problem("this is outside every block, so the layout has no place for it")
+  }
+
+  Template { ..parser.template, layout, body }
 }
 
-type Parser { reversed_tokens: List<Token> }
+pub fn Template.references(self) -> List<Reference> {
+  if @layout is some(layout) { [layout] } else { [] }
+}
+
+fn Node.is_blank(self) -> Bool { @action is :text(text) and text.is_blank() }
+
+type Parser {
+  reversed_tokens: List<Token>,
+  template: Template = Template {},  // what has been found so far
+  open_blocks: Size = 0,
+}
+
+// Takes the `extends` tag, if only whitespace comes before it.
+fn Parser.layout(edit self) -> Reference? {
+  first = try @reversed_tokens.find_last_where(
+    token => not (token.kind is :text(text) and text.is_blank())
+  )
+  Token { source, kind: :extends_tag(name) } = @reversed_tokens[first] else return none
+  layout = Reference { source, name }
+  @reversed_tokens.truncate(first)
+  layout
+}
 
 // Reads nodes up to the next closing tag, or the end of the template.
 fn Parser.body(edit self) -> List<Node> fails Problem {
@@ -55,6 +92,10 @@ fn Parser.action(edit self, source: Source, take kind: Kind) -> Action {
       body = @body()
       :repeat(Loop { name, items, body, if_empty: @else_body(source, "for") })
     }
+    :extends_tag(_) => fail source.problem("`extends` has to come first in a template")
+    :block_tag(name) => @block(source, name)
+    :parent_tag if @open_blocks == 0 => fail source.problem("`parent` has to be inside a block")
+    :parent_tag => :parent
     :closer(_) => panic("`body` stops before a closing tag")
   }
 }
@@ -66,6 +107,20 @@ fn Parser.choice(edit self, start: Source, take first: Expression) -> Action {
   }
 
   :choose(branches, @else_body(start, "if"))
+}
+
+fn Parser.block(edit self, start: Source, take name: Text) -> Action {
+  if @template.blocks.has(name) {
+    fail start.problem("there is already a block named `{name}`")
+  }
+
+  @template.blocks[name] = []  // This claims the name, so that a block inside can't use it.
+  @open_blocks += 1
+  body = @body()
+  @open_blocks -= 1
+  @end(start, "block")
+  @template.blocks[name] = body
+  :block(name)
 }
 
 // Reads the `else` part, if there is one, and the end of the tag that was opened at `start`.
