@@ -15,15 +15,23 @@ pub type Kind =
   | extends_tag(layout: Text)
   | block_tag(name: Text)
   | parent_tag
+  | component_tag(name: Text, Arguments)
+  | slot_tag(name: Text)
   | closer(Closer)
 
+pub type Arguments = Map<Text, Expression>
+
+// The slot for whatever a `component` tag holds outside its `fill` tags.
+pub const default_slot = "default"
+
 // A tag that ends a body, and may begin the next.
-pub type Closer = elif_tag(Expression) | else_tag | end_tag(name: Text)
+pub type Closer = elif_tag(Expression) | else_tag | fill_tag(slot: Text) | end_tag(name: Text)
 
 pub fn Closer.word(self) -> Text {
   match self {
     :elif_tag(_) => "elif"
     :else_tag => "else"
+    :fill_tag(_) => "fill"
     :end_tag(name) => "end{name}"
   }
 }
@@ -178,7 +186,11 @@ fn parse_tag(edit input: Scanner) -> Markup {
     "extends" => :extends_tag(parse_string(edit input))
     "block" => :block_tag(parse_name(edit input))
     "parent" => :parent_tag
-    "endif" | "endfor" | "endblock" => :closer(:end_tag(word.trim_prefix("end")))
+    "component" => parse_component(edit input)
+    "fill" => :closer(:fill_tag(parse_name(edit input)))
+    "slot" => :slot_tag(if is_at_name(edit input) { parse_name(edit input) } else { default_slot })
+    "endif" | "endfor" | "endblock" | "endcomponent" | "endfill" | "endslot" =>
+      :closer(:end_tag(word.trim_prefix("end")))
     "verbatim" => return :verbatim
     "endverbatim" => return :end_verbatim
     "" => fail input.error("expected the name of a tag")
@@ -196,4 +208,25 @@ fn parse_for(edit input: Scanner) -> Kind {
 
   if not input.eat_keyword("in", name_bytes) { fail input.error("expected `in`") }
   :for_tag(name, parse_expression(edit input))
+}
+
+fn parse_component(edit input: Scanner) -> Kind {
+  component = parse_string(edit input)
+  var arguments = Arguments()
+  while is_at_name(edit input) {
+    name = parse_variable_name(edit input)
+    if name == "filled" {
+      fail input.error("`filled` is taken: it says which slots are filled")
+    }
+
+    if arguments.has(name) { fail input.error("`{name}` is given twice") }
+    input.expect_token("=")
+    arguments[name] = parse_expression(edit input)
+  }
+
+  :component_tag(component, arguments)
+}
+
+fn is_at_name(edit input: Scanner) -> Bool {
+  input.skip_to_token() is some(byte) and name_bytes.has(byte)
 }

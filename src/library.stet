@@ -1,7 +1,7 @@
 // The templates that a page needs, read and checked against each other before any is rendered.
 import ./lineage { Lineage }
 import ./origin { Problem }
-import ./template { Template }
+import ./template { Call, Template }
 
 pub data Unreadable { name: Text, reason: Text }
 
@@ -21,6 +21,12 @@ pub fn Library.load(page_name: Str, read: fn(Str) -> Text fails Unreadable) -> L
     lineage = lineage_of(template, templates)
     check_overrides(lineage)
     library.lineages[name] = Frozen.of(lineage)
+  }
+
+  for _, template in templates {
+    for call in template.calls {
+      check_fragments(call, library.lineage(call.component.name).value)
+    }
   }
 
   library
@@ -70,6 +76,15 @@ fn check_overrides(lineage: Lineage) fails Problem {
   for node in template.body {
     if node.action is :block(name) and lineage.parent_level(name, 0) is none {
       fail node.source.problem("no layout above this template has a block named `{name}`")
+    }
+  }
+}
+
+// The same goes for a fragment that has no slot.
+fn check_fragments(call: Call, component: Lineage) fails Problem {
+  for slot, fragment in call.fragments.value {
+    if not component.templates.any(template => template.slots.has(slot)) {
+      fail fragment.source.problem("\"{call.component.name}\" has no `{slot}` slot")
     }
   }
 }

@@ -4,11 +4,11 @@ import ./library { Library }
 import ./lineage { Lineage }
 import ./origin { Origin, Problem, Source, Trail }
 import ./page { Page }
-import ./template { Branch, Loop, Node }
+import ./template { Branch, Call, Fragments, Loop, Node }
 import ./value { Value, Variables, describe }
 
 pub fn render(library: Library, page_name: Str, variables: Variables) -> Page fails Problem {
-  var renderer = Renderer { page: Page.new() }
+  var renderer = Renderer { library, page: Page.new() }
   renderer.template(Scope { lineage: library.lineage(page_name), variables })
   renderer.page.check_end()
   take renderer.page
@@ -18,7 +18,8 @@ pub fn render(library: Library, page_name: Str, variables: Variables) -> Page fa
 data Scope {
   lineage: Frozen<Lineage>,
   variables: Variables,
-  block: Version? = none,  // the innermost block
+  block: Version? = none,          // the innermost block
+  caller: Frozen<Caller>? = none,  // none in the page itself, which isn't a component
   trail: Trail = none,
 }
 
@@ -26,13 +27,16 @@ data Scope {
 // is shown, so a loop around `parent` doesn't change what the parent sees.
 data Version { name: Text, level: Size, variables: Variables }
 
+// What a component was given for its slots, and the scope in which that was written.
+data Caller { fragments: Fragments, scope: Scope }
+
 fn Scope.at(self, source: Source) -> Origin { Origin { source, trail: @trail } }
 
 fn Scope.evaluate(self, source: Source, expression: Expression) -> Value fails Problem {
   expression.evaluate(@variables) catch e { fail @at(source).problem(e.message) }
 }
 
-type Renderer { page: Page }
+type Renderer { library: read Library, page: Page }
 
 // Renders the last layout of the scope's lineage, whose blocks bring in the other templates.
 fn Renderer.template(edit self, scope: Scope) {
@@ -65,6 +69,8 @@ fn Renderer.node(edit self, node: Node, scope: Scope) {
     :repeat(repeated) => @repeat(repeated, origin, scope)
     :block(name) => @block(name, origin, scope)
     :parent => @parent(origin, scope)
+    :component(call) => @component(call, origin, scope)
+    :slot(name, fallback) => @slot(name, fallback, origin, scope)
   }
 }
 
@@ -87,6 +93,31 @@ fn Renderer.parent(edit self, origin: Origin, scope: Scope) {
 fn Renderer.version(edit self, block: Version, trail: Trail, scope: Scope) {
   body = scope.lineage.templates[block.level].blocks[block.name]
   @body(body, Scope { ..scope, variables: block.variables, block, trail })
+}
+
+// A component starts a new scope, so it sees nothing of its caller's but the arguments.
+fn Renderer.component(edit self, call: Call, origin: Origin, scope: Scope) {
+  var names = Map<Text, Value>(), filled = Map<Text, Value>()
+  for name, argument in call.arguments { names[name] = scope.evaluate(origin.source, argument) }
+  for slot, _ in call.fragments.value { filled[slot] = :bool(true) }
+  names["filled"] = Value.of_fields(filled)
+
+  @template(Scope {
+    lineage: @library.lineage(call.component.name),
+    variables: Variables(names),
+    caller: Frozen.of(Caller { fragments: call.fragments, scope }),
+    trail: origin.follow("component \"{call.component.name}\""),
+  })
+}
+
+// A fragment is rendered here, and not when it's passed, so that its values are escaped once, for
+// the place where the slot is. Its variables, blocks and slots are all its author's.
+fn Renderer.slot(edit self, name: Str, fallback: [Node], origin: Origin, scope: Scope) {
+  if scope.caller is some(caller) and caller.fragments.value.get(name) is some(fragment) {
+    @body(fragment.body, Scope { ..caller.scope, trail: origin.follow("slot {name}") })
+  } else {
+    @body(fallback, scope)
+  }
 }
 
 fn Renderer.choose(edit self, branches: [Branch], otherwise: [Node], scope: Scope) {

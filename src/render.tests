@@ -69,3 +69,70 @@ test "a mistake in a tag is reported with its line" {
   expect listed("\{% for x in xs %}\n\{\{ x.name }}\{% endfor %}")
     == "page:2: can't print `x.name`, which is missing\n  via item 1 of xs at page:1"
 }
+
+// Renders a page that can use the components `outer` and `inner`.
+fn composed(page: Str, outer: Str, inner: Str = "") -> Text {
+  data = `{"x": "page", "xs": [1, 2], "tree": {"name": "a", "kids": [{"name": "b", "kids": []}]}}`
+  outcome_of([("page", page), ("outer", outer), ("inner", inner)], data)
+}
+
+test "a slot shows its fragment, or else its own content" {
+  card = `{% slot %}empty{% endslot %}{% if filled.foot %}|{% endif %}{% slot foot %}.{% endslot %}`
+  expect composed(`{% component "outer" %} {% endcomponent %}`, card) == "empty."
+  expect composed(`{% component "outer" %}a{% fill foot %}F{% endfill %}b{% endcomponent %}`, card)
+    == "ab|F"
+  expect composed(`{% component "outer" %}{% fill default %}{% endfill %}{% endcomponent %}`, card)
+    == "."
+  expect composed(card, "") == "empty."
+}
+
+test "a fragment sees its author's variables, and a component sees its arguments" {
+  page = `{% for n in xs %}{% component "outer" x="arg" ys=xs %}({{ x ~ n ~ loop.index ~ (ys or "") }}){% endcomponent %}{% endfor %}`
+  outer = `{{ x ~ (n or xs or "") }}{% for n in ys %}{% slot %}{% endslot %}{% endfor %}`
+  expect composed(page, outer) == "arg(page11)(page11)arg(page22)(page22)"
+}
+
+test "a fragment that is passed on keeps its author" {
+  page = `{% component "outer" x="outer" %}{{ x }}{% endcomponent %}`
+  outer = `{% component "inner" x="inner" %}{{ x }} {% slot %}{% endslot %}{% endcomponent %}`
+  expect composed(page, outer, `{{ x }} {% slot %}{% endslot %}`) == "inner outer page"
+}
+
+test "a fragment's values are escaped once, for each place where its slot is" {
+  page = `{% component "outer" y="&" %}{{ "a&b" }}{% endcomponent %}`
+  outer = `<a href="?q={% slot %}{% endslot %}">{% slot %}{% endslot %}{{ y }}</a>`
+  expect composed(page, outer) == `<a href="?q=a%26b">a&amp;b&amp;</a>`
+}
+
+test "blocks and parent in a fragment are its author's, and a component has its own" {
+  expect outcome_of([
+    (
+      "page",
+      `{% extends "layout" %}{% block a %}{% component "fancy" %}{% parent %}{% endcomponent %}{% endblock %}`,
+    ),
+    ("layout", `{% block a %}layout{% endblock %}`),
+    ("fancy", `{% extends "plain" %}{% block a %}*{% parent %}*{% endblock %}`),
+    ("plain", `{% block a %}({% slot %}{% endslot %}){% endblock %}`),
+  ]) == "*(layout)*"
+}
+
+test "a component can use itself, but not forever" {
+  outer = `({{ node.name }}{% for kid in node.kids %}{% component "outer" node=kid %}{% endcomponent %}{% endfor %})`
+  expect composed(`{% component "outer" node=tree %}{% endcomponent %}`, outer) == "(a(b))"
+
+  endless = `{% component "outer" %}{% endcomponent %}`
+  lines = composed(endless, endless).lines().map(line => copy line)
+  expect lines[0] == "outer:1: this is nested too deeply, and may lead back to itself"
+  expect lines[1] == `  via component "outer" at outer:1` and lines.last() == "  and 2990 more"
+}
+
+test "mistakes in using a component are reported, even if it isn't shown" {
+  hidden = `{% if false %}{% component "outer" %}text{% endcomponent %}{% endif %}`
+  expect composed(hidden, "") == "page:1: \"outer\" has no `default` slot"
+  expect composed(hidden.replace("outer", "gone"), "")
+    == `page:1: can't read the template "gone": missing`
+  expect composed(`{% component "outer" %}a{% fill default %}{% endfill %}{% endcomponent %}`, "")
+    == "page:1: the `default` slot is filled twice"
+  expect composed(`{% component "outer" a=1 a=2 %}`, "") == "page:1: `a` is given twice"
+  expect composed(`{% fill a %}{% endfill %}`, "") == "page:1: unexpected `fill`"
+}

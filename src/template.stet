@@ -1,6 +1,6 @@
 // A parsed template: its tokens, nested into a tree.
 import ./expression { Expression }
-import ./lexer { Kind, Token, tokenize }
+import ./lexer { Arguments, Kind, Token, default_slot, tokenize }
 import ./origin { Problem, Source }
 
 pub data Node { source: Source, action: Action }
@@ -12,9 +12,16 @@ pub type Action =
   | repeat(Loop)
   | block(name: Text)
   | parent
+  | component(Call)
+  | slot(name: Text, fallback: List<Node>)
 
 pub data Branch { source: Source, condition: Expression, body: List<Node> }
 pub data Loop { name: Text, items: Expression, body: List<Node>, if_empty: List<Node> }
+
+// A use of a component, with a fragment for each slot that it fills.
+pub data Call { component: Reference, arguments: Arguments, fragments: Fragments }
+pub type Fragments = Frozen<Map<Text, Fragment>>
+pub data Fragment { source: Source, body: List<Node> }
 
 // A tag's mention of another template.
 pub data Reference { source: Source, name: Text }
@@ -23,6 +30,8 @@ pub data Template {
   layout: Reference? = none,
   body: List<Node> = [],
   blocks: Map<Text, List<Node>> = Map(),  // the body of every block, however deeply it's nested
+  slots: Set<Text> = Set(),
+  calls: List<Call> = [],
 }
 
 pub fn Template.parse(name: Str, text: Str) -> Template fails Problem {
@@ -44,7 +53,9 @@ pub fn Template.parse(name: Str, text: Str) -> Template fails Problem {
 }
 
 pub fn Template.references(self) -> List<Reference> {
-  if @layout is some(layout) { [layout] } else { [] }
+  var references = @calls.map(call => call.component)
+  if @layout is some(layout) { references.push(layout) }
+  references
 }
 
 fn Node.is_blank(self) -> Bool { @action is :text(text) and text.is_blank() }
@@ -96,6 +107,8 @@ fn Parser.action(edit self, source: Source, take kind: Kind) -> Action {
     :block_tag(name) => @block(source, name)
     :parent_tag if @open_blocks == 0 => fail source.problem("`parent` has to be inside a block")
     :parent_tag => :parent
+    :component_tag(name, arguments) => @call(Reference { source, name }, arguments)
+    :slot_tag(name) => @slot(source, name)
     :closer(_) => panic("`body` stops before a closing tag")
   }
 }
@@ -121,6 +134,39 @@ fn Parser.block(edit self, start: Source, take name: Text) -> Action {
   @end(start, "block")
   @template.blocks[name] = body
   :block(name)
+}
+
+fn Parser.call(edit self, take component: Reference, take arguments: Arguments) -> Action {
+  var fragments = Map<Text, Fragment>(), loose = @body()
+  while @eat("fill") is some(Token { source, kind: :closer(:fill_tag(slot)) }) {
+    add_fragment(edit fragments, slot, Fragment { source, body: @body() })
+    @end(source, "fill")
+    loose.append(@body())
+  }
+
+  @end(component.source, "component")
+  if loose.first_where(node => not node.is_blank()) is some(first) {
+    add_fragment(edit fragments, default_slot, Fragment { source: first.source, body: loose })
+  }
+
+  call = Call { component, arguments, fragments: Frozen.of(fragments) }
+  @template.calls.push(call)
+  :component(call)
+}
+
+fn add_fragment(edit fragments: Map<Text, Fragment>, slot: Str, take fragment: Fragment) {
+  if fragments.has(slot) {
+    fail fragment.source.problem("the `{slot}` slot is filled twice")
+  }
+
+  fragments[slot] = fragment
+}
+
+fn Parser.slot(edit self, start: Source, take name: Text) -> Action {
+  @template.slots.add(name)
+  fallback = @body()
+  @end(start, "slot")
+  :slot(name, fallback)
 }
 
 // Reads the `else` part, if there is one, and the end of the tag that was opened at `start`.
