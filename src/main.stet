@@ -1,6 +1,7 @@
 // The command line and the files. No other module uses a port.
 import cli
 import io
+import ./explain { Selection, explain }
 import ./library { Library, Unreadable }
 import ./origin { Problem }
 import ./page { Page }
@@ -14,14 +15,31 @@ data Options {
 }
 
 type Command =
-  | render(folder: cli.File, page: Text, RenderOptions)  // write the page
+  | render(folder: cli.File, page: Text, RenderOptions)    // write the page
+  | explain(folder: cli.File, page: Text, ExplainOptions)  // say which template lines produce it
 
 data RenderOptions {
   out: cli.File?,  // save the page here instead of printing it
 }
 
+data ExplainOptions {
+  at: Position?,  // explain just this line or character of the page
+  find: Text?,    // explain just the places where the page has this text
+} where at is none or find is none, "give --at or --find, but not both"
+
+type Position = Text where Selection.parse_position(it) is not none, "must be LINE or LINE:COLUMN"
+
 Options is cli.Cli { data as "-d --data FILE", command as "COMMAND" }
 RenderOptions is cli.Cli { out as "-o --out FILE" }
+ExplainOptions is cli.Cli { at as "--at POSITION", find as "--find TEXT" }
+
+fn ExplainOptions.selection(self) -> Selection {
+  if @at is some(position) {
+    return Selection.parse_position(position) else panic("Position checks it")
+  }
+
+  if @find is some(text) { :matches(text) } else { :everything }
+}
 
 table Exit     | code: u8 {
   bad_template | 1
@@ -50,6 +68,14 @@ fn run(options: Options) fails Failure {
       (library, page) = build(folder.path(), name, options.data)
       if out is some(file) { check_not_input(file, folder.path(), library, options.data) }
       write(out, page.bytes)
+    }
+    :explain(folder, name, explain_options) => {
+      (_, page) = build(folder.path(), name, options.data)
+      report = explain(page, explain_options.selection()) catch e {
+        fail Failure { exit: :bad_input, message: e.message }
+      }
+
+      write(none, report)
     }
   }
 }

@@ -29,6 +29,19 @@ test "a page is printed or saved" with scenarios {
   })
 }
 
+test "a page is explained" with scenarios {
+  with_site(() => {
+    command = "explain site hello.html -d bo.json"
+    name = "1:12 \"Bo\"\n  from hello.html:1, a value escaped as text\n"
+    expect run_command("{command} --at 1:13") == CommandResult { stdout: name }
+    expect run_command("{command} --find Bo") == CommandResult { stdout: name }
+    expect run_command("{command} --at 1") == run_command(command)
+    expect run_command("{command} --at 2") == failure(2, "the page has no line 2")
+    expect run_command("{command} --at 1:x").stderr.contains("must be LINE or LINE:COLUMN")
+    expect run_command("{command} --at 1 --find Bo").stderr.contains("but not both")
+  })
+}
+
 test "a mistake in a template writes nothing" with scenarios {
   with_site(() => {
     refused =
