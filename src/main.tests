@@ -93,3 +93,12 @@ test "two runs that save the same page act as if one ran after the other" with s
     )
   )
 }
+
+const example: [(Str, [u8])] = embed "../example/"
+
+test "the example gives the page that is saved beside it" with scenarios {
+  scenarios.run(main, autostart: false, files: example, () => {
+    expect run_command("render templates lunch.html --data data.json")
+      == CommandResult { stdout: try read_file("lunch.html") }
+  })
+}

@@ -1,0 +1,55 @@
+#!/bin/sh
+# Runs the built program on long, wide and deep inputs. Work that grew with the square of any of
+# these sizes would take far longer than the time that is allowed.
+set -eu
+
+run() { timeout 60 "$PROGRAM" "$@"; }
+
+# Prints some text a number of times, with no line breaks.
+repeat() { yes "$2" | head -n "$1" | tr -d '\n'; }
+
+expect_equal() {
+  [ "$1" = "$2" ] || { echo "expected '$2', but got '$1'"; exit 1; }
+}
+
+expect_refusal() {
+  code=0
+  run render site "$1" --data "$2" > out 2> err || code=$?
+  expect_equal "$code" "$3"
+  grep -qF -- "$4" err || { echo "expected '$4', but got: $(cat err)"; exit 1; }
+}
+
+mkdir site
+{ printf '{"rows": ['; repeat 199999 '"a&b",'; printf '"last"]}'; } > rows.json
+
+# A long page, whose every row goes through a component.
+echo '<li><a href="/{{ to }}">{% slot %}{% endslot %}</a>' > site/row
+echo '{% for row in rows %}{% component "row" to=row %}{{ row }}{% endcomponent %}{% endfor -%}' > site/long
+run render site long --data rows.json > out
+expect_equal "$(grep -cF '<li><a href="/a%26b">a&amp;b</a>' out)" 199999
+run explain site long --data rows.json --at 200000:21 > out
+expect_equal "$(tail -n 1 out)" '  via item 200000 of rows at long:1'
+
+# One line, which is one link.
+echo '<a href="{% for row in rows %}/{{ row }}{% endfor %}">' > site/wide
+run explain site wide --data rows.json > out
+expect_equal "$(grep -c 'part of a link' out)" 200000
+
+# A long template, on one line.
+repeat 200000 '{% if true %}{{ 1 }}{% endif %}' > site/tags
+expect_equal "$(run render site tags | tr -d 1)" ''
+
+# A long chain of layouts.
+echo '{% block a %}.{% endblock %}' > site/layout0
+for level in $(seq 1000); do
+  echo "{% extends 'layout$((level - 1))' %}{% block a %}.{% parent %}{% endblock %}" > "site/layout$level"
+done
+expect_equal "$(run render site layout1000)" "$(repeat 1001 .)"
+
+# The deepest data and the deepest expression, at the bottom of the deepest recursion.
+{ printf '{"x": '; repeat 999 '['; repeat 999 ']'; printf '}'; } > deep.json
+echo "{{ $(repeat 199 'not ')x == x }}{% component 'endless' x=x %}{% endcomponent %}" > site/endless
+expect_refusal endless deep.json 1 'nested too deeply'
+
+{ printf '{"x": '; repeat 100000 '['; repeat 100000 ']'; printf '}'; } > deeper.json
+expect_refusal endless deeper.json 2 'deep'
