@@ -24,6 +24,14 @@ pub fn check_link(written: [u8], fixed_size: Size) fails Refusal {
   if fixed == "/" and link.starts_with("//") { fail Refusal.leaves_site(link) }
 }
 
+// Whether a value that follows `before` in a link would move to another folder. No escape helps,
+// since a browser reads `%2E` as a dot.
+pub fn leaves_folder(before: [u8], value: [u8]) -> Bool {
+  if value is not ['.'] | ['.', '.'] or not before.ends_with("/") { return false }
+  link = as_browser_reads(before)
+  not link.has('?') and not link.has('#')
+}
+
 fn data_may_choose(scheme: Str) -> Bool { scheme is "http" | "https" | "mailto" | "tel" }
 
 // Whether the rest of such a link is a script or a document, which no escape makes safe.

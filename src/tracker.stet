@@ -4,7 +4,7 @@
 // fragment opened a tag. The modes are those of the HTML standard, merged where the difference
 // doesn't move the start or the end of anything.
 import ./escape { Place, escape, escaped }
-import ./links { check_link }
+import ./links { check_link, leaves_folder }
 import ./refusal { Refusal }
 
 pub table Quote | byte: u8 {
@@ -73,6 +73,7 @@ pub fn Tracker.read_value(edit self, value: [u8]) -> (Place, List<u8>) fails Ref
   claim @mode == old @mode
 
   place = @place()
+  if place is :link_part and leaves_folder(@recent, value) { fail Refusal.leaves_folder }
   if place is :whole_link | :link_part and @first_value_at is none {
     @first_value_at = @recent.size
   }

@@ -152,3 +152,10 @@ test "a value can't make a link into a script, even with the template's help" {
 test "an empty value can't make a path into a host" {
   expect link_from("/$/$", ["", "a.test"]) fails :leaves_site("//a.test")
 }
+
+test "a value in a path can't climb out of its folder" {
+  expect link_from("/users/$/edit", [each(".", "..")]) fails :leaves_folder
+  expect link_from("$/$/edit", ["/it's", ".."]) fails :leaves_folder
+  expect link_from("/users/$/edit", ["../.."]) == "/users/..%2F../edit"
+  expect link_from("$/a?up=/$", ["..", ".."]) == "../a?up=/.."
+}
