@@ -19,3 +19,34 @@
 5. A fragment that I pass to a component sees my variables, and never the component's.
 6. Every part of the page is traced to the template line that produced it.
 7. If anything is wrong, no page is written, and the one that I had is left as it was.
+
+## Other rules that a user would notice
+- Every template that is named is read and checked, even in a branch that isn't taken.
+- These are errors: a top-level block that no layout above has, two blocks with one name in a
+  template, `parent` with no version above, a fragment for a slot that the component doesn't have,
+  and a slot that is filled twice.
+- Every version of a block sees the variables of the place where the layout shows it.
+- A component can extend a layout and use itself. Its blocks are separate from the page's.
+- Blocks, `parent` and slots inside a fragment belong to the fragment's author.
+- A `component` tag that holds only whitespace outside its fills leaves the default slot unfilled.
+- Missing, null, false, 0, and empty text, lists and objects count as false. Missing equals null.
+- Only text, numbers, true and false can be printed, and only a list can be looped over.
+- A number is printed as it was written, and compared by its value.
+- A string in a template has no escapes of its own, and is escaped in the page like any data.
+- A value can't directly follow an unfinished `&…`, which it could turn into a character reference.
+- A value is also refused in `style`, `srcdoc` and any attribute that begins with `on`, in what
+  SVG's `<set>` and `<animate>` assign, and inside `<iframe>`, `<noembed>`, `<noframes>`,
+  `<plaintext>` and `<xmp>`.
+- In the address of a `<script>`, `<base>`, `<embed>` or `<object>`, a value has to follow a `?`.
+- A template may write any scheme itself, but no value can be in a `javascript:`, `vbscript:` or
+  `data:` link.
+- After a `/` in a link's path, a value can't be `.` or `..`, and an empty value can't turn a
+  leading `/` into `//`.
+- `srcset`, a `<meta>` tag's `content` and the attributes of JavaScript frameworks are escaped as
+  ordinary attributes.
+- A page can't end inside a tag, a comment, a script, a style, a title or a textarea.
+- A template's name can't have `.` or `..` as a part, or follow a link out of the folder.
+- `--out` can't be the data file or a template that the page uses.
+- A byte-order mark at the start of a template is dropped.
+- To keep within the stack, tags and expressions nest 200 deep in a template, data 1,000 deep, and
+  rendering 3,000 tags deep. Anything deeper is an error.
