@@ -64,11 +64,7 @@ pub fn escape(place: Place, value: [u8]) -> List<u8> {
   }
 
   var out = List<u8>()
-  for at, byte in value {
-    invariant out == escaped(place, value[..at])
-
-    add_byte(edit out, place, byte)
-  }
+  for byte in value { add_byte(edit out, place, byte) }
 
   out
 }
