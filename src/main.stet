@@ -61,7 +61,8 @@ fn main() -> u8 {
 
 fn run(options: Options) fails Failure {
   // Nothing is written unless the whole page has been rendered.
-  claim before write(_, _) { build returned _ }
+  claim before io.save_or_print(_, _) { render returned _ }
+  claim never uses files except [files.read, io.save_or_print]
 
   match options.command {
     :render(folder, name, RenderOptions { out }) => {

@@ -27,6 +27,11 @@ test place_after {
   `<script><!--<script></script></script>` => :text
   `<script><!--><script></script>`         => :text
   `<!-- <a href=" -->`                     => :text
+  `<p a=b"c d=e/><a href="`                => :whole_link
+  `<a b=c href="`                          => :whole_link
+  `</><![CDATA[><a href="`                 => :whole_link
+  `<svg><![CDATA[<p a="]]><a href="`       => :whole_link
+  `<video poster="`                        => :whole_link
   "<!-->"                                  => :text
   "<!-- a --!>"                            => :text
   "</!-- a >"                              => :text
@@ -46,6 +51,7 @@ test "a value is refused in code" {
   expect place_after(`<iframe srcdoc="`) fails :in_code_attribute("srcdoc")
   expect place_after(`<svg><set to="`) fails :in_code_attribute("to")
   expect place_after(each(`<script src="`, `<script src="/js/`)) fails :chooses_script("script")
+  expect place_after(`<object data="`) fails :chooses_script("object")
   expect place_after("<style></script>") fails :in_code_element("style")
   expect place_after(
     each("<script>", "<script/></scripts>", "<script><!--<script></script>")
