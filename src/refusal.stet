@@ -7,6 +7,7 @@ pub type Refusal =
   | in_code_attribute(Text)
   | in_code_element(Text)
   | in_reference
+  | after_disputed(Text)
   | chooses_script(Text)
   | unsafe_scheme(Text)
   | leaves_site(Text)
@@ -20,6 +21,8 @@ pub fn Refusal.message(self) -> Text {
     :in_code_attribute(name) => "a value can't go in the {name} attribute, which holds code"
     :in_code_element(name) => "a value can't go inside <{name}>, where HTML's escapes don't work"
     :in_reference => "this value would continue the `&` before it; write that as `&amp;`"
+    :after_disputed(part) =>
+      "a value can't follow the markup in {part}, which a browser may read as either text or tags"
     :chooses_script(tag) => "a value can't choose the address in <{tag}>, so it has to follow a `?`"
     :unsafe_scheme(scheme) => "a value can't make, or be part of, a link that begins with {scheme}:"
     :leaves_site(link) => "an empty value makes this link lead to another site: {link}"

@@ -3,8 +3,10 @@
 // It reads the output and not the templates, so it makes no difference which layout, block or
 // fragment opened a tag. The modes are those of the HTML standard, merged where the difference
 // doesn't move the start or the end of anything.
+import ./doubt { Doubts }
 import ./escape { Place, escape, escaped }
 import ./links { check_link, leaves_folder }
+import ./nesting { Nesting, Reading, is_code_element }
 import ./refusal { Refusal }
 
 pub table Quote | byte: u8 {
@@ -42,7 +44,8 @@ pub type Tracker {
   attribute: Text = "",  // the latest attribute's name, in lower case
   is_in_reference: Bool = false,
   first_value_at: Size? = none,  // where in `recent` the first value begins, in a link
-  foreign_depth: Size = 0,       // how many <svg> and <math> elements are open
+  nesting: Nesting = Nesting.new(),
+  doubts: Doubts = Doubts.new(),
 }
 
 pub fn Tracker.new() -> Tracker { Tracker {} }
@@ -84,7 +87,14 @@ pub fn Tracker.read_value(edit self, value: [u8]) -> (Place, List<u8>) fails Ref
 }
 
 fn Tracker.read_byte(edit self, byte: u8) {
-  next = @mode_after(byte)
+  @doubts.read_byte(@previous, byte)
+  next = if byte == '>' and @is_in_tag() { @finish_tag() } else { @mode_after(byte) }
+
+  // Where `<![CDATA[` may be a comment instead, that ends at the first `>`.
+  if byte == '>' and next is :cdata and @nesting.cdata_reading() is :unknown {
+    @doubts.dispute("<![CDATA[")
+  }
+
   @is_in_reference =
     byte == '&' or (@is_in_reference and (byte.is_letter() or byte.is_digit() or byte == '#'))
   if next == @mode { @recent.push(byte) } else { @change_mode(next, byte) }
@@ -107,17 +117,33 @@ fn Tracker.note_end_of_mode(edit self, next: Mode) {
     :tag_open => @is_end_tag = next is :end_tag_open
     :tag_name => @tag = @recent_name()
     :attribute_name => @attribute = @recent_name()
-    :text_element_tag | :code_element(_) => @is_end_tag = true
+    :text_element_tag | :code_element(_) if next is :text | :before_attribute => {
+      @is_end_tag = true
+      @doubts.end_text()
+      if next is :text { @nesting.end(@tag) }
+    }
     else => {}
   }
+}
 
-  if next is :text and @is_in_tag() and @tag is "svg" | "math" {
-    if @is_end_tag {
-      if @foreign_depth > 0 { @foreign_depth -= 1 }
-    } else if not @is_self_closing() {
-      @foreign_depth += 1
-    }
+// Reads the `>` of a tag, and returns the mode for what follows it.
+fn Tracker.finish_tag(edit self) -> Mode {
+  name = if @mode is :tag_name { @recent_name() } else { @tag }
+  if @is_end_tag {
+    @nesting.end(name)
+    return :text
   }
+
+  reading = @nesting.start(name, @is_self_closing())
+  mode = mode_inside(name, reading)
+  if reading is :unknown and mode is not :text { @doubts.begin_text("<{name}>") }
+  mode
+}
+
+fn mode_inside(name: Str, reading: Reading) -> Mode {
+  if reading is :foreign { return :text }
+  if is_code_element(name) { return :code_element(:plain) }
+  if name is "title" | "textarea" { :text_element } else { :text }
 }
 
 fn Tracker.is_in_tag(self) -> Bool {
@@ -152,7 +178,7 @@ fn Tracker.mode_after(self, byte: u8) -> Mode {
     :text_element_tag if @is_end_of_element(byte) => mode_after_name(byte)
     :text_element_tag => if byte.is_letter() or byte is '<' | '/' { @mode } else { :text_element }
     :code_element(script) => @mode_in_code(script, byte)
-    else => if byte == '>' { @mode_after_tag() } else { @mode_in_tag(byte) }
+    else => @mode_in_tag(byte)
   }
 }
 
@@ -174,28 +200,17 @@ fn Tracker.mode_in_tag(self, byte: u8) -> Mode {
   }
 }
 
-fn Tracker.mode_after_tag(self) -> Mode {
-  if @is_end_tag { return :text }
-  name = if @mode is :tag_name { @recent_name() } else { @tag }
-  match name {
-    "script" | "style" | "iframe" | "noembed" | "noframes" | "plaintext" | "xmp" =>
-      :code_element(:plain)
-
-    // In SVG and MathML these are ordinary elements, which can hold tags.
-    "title" | "textarea" if @foreign_depth == 0 => :text_element
-    else => :text
-  }
-}
-
 fn Tracker.mode_in_declaration(self, byte: u8) -> Mode {
   match @mode {
     :declaration if not @is_end_tag and byte == '-' and @recent == "!-".bytes => :comment
     :declaration
-      if not @is_end_tag and byte == '[' and @recent == "![CDATA".bytes => if @foreign_depth > 0 {
-        :cdata
-      } else {
-        :declaration
-      }
+      if not @is_end_tag
+        and byte == '['
+        and @recent == "![CDATA".bytes => if @nesting.cdata_reading() is :html {
+          :declaration
+        } else {
+          :cdata
+        }
     :declaration if byte == '>' => :text
 
     // `<!-->` and `<!--->` are whole comments.
@@ -248,6 +263,8 @@ pub fn Tracker.place(self) -> Place fails Refusal {
     :before_attribute | :attribute_name | :after_attribute_name => fail Refusal.in_tag
   }
 
+  if @nesting.open_code_element() is some(name) { fail Refusal.in_code_element(name) }
+  if @doubts.obstacle() is some(part) { fail Refusal.after_disputed(part) }
   if @is_in_reference { fail Refusal.in_reference }
   place
 }
