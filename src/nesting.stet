@@ -67,6 +67,11 @@ pub fn Nesting.end(edit self, name: Str) {
   }
 }
 
+// What is left open in a <noscript> is only open if scripts are off.
+pub fn Nesting.end_noscript(edit self) {
+  if not @open.is_empty() { @is_lost = true }
+}
+
 // `<![CDATA[` begins a section of text in foreign content, and a comment in HTML. Browsers differ
 // where the two meet.
 pub fn Nesting.cdata_reading(self) -> Reading {

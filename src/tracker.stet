@@ -87,6 +87,7 @@ pub fn Tracker.read_value(edit self, value: [u8]) -> (Place, List<u8>) fails Ref
 }
 
 fn Tracker.read_byte(edit self, byte: u8) {
+  if @doubts.is_at_noscript_end() and ends_name(byte) { @end_noscript() }
   @doubts.read_byte(@previous, byte)
   next = if byte == '>' and @is_in_tag() { @finish_tag() } else { @mode_after(byte) }
 
@@ -99,6 +100,13 @@ fn Tracker.read_byte(edit self, byte: u8) {
     byte == '&' or (@is_in_reference and (byte.is_letter() or byte.is_digit() or byte == '#'))
   if next == @mode { @recent.push(byte) } else { @change_mode(next, byte) }
   @previous = byte
+}
+
+// With scripts on, the element ends here, wherever its tags have led the tracker.
+fn Tracker.end_noscript(edit self) {
+  is_at_end_tag = @mode is :tag_name and @is_end_tag and @recent_name() == "noscript"
+  @doubts.end_noscript(is_at_end_tag)
+  @nesting.end_noscript()
 }
 
 fn Tracker.change_mode(edit self, next: Mode, byte: u8) {
@@ -135,6 +143,7 @@ fn Tracker.finish_tag(edit self) -> Mode {
   }
 
   reading = @nesting.start(name, @is_self_closing())
+  if name == "noscript" and reading is not :foreign { @doubts.begin_noscript() }
   mode = mode_inside(name, reading)
   if reading is :unknown and mode is not :text { @doubts.begin_text("<{name}>") }
   mode
