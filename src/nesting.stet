@@ -12,6 +12,8 @@ data Element { name: Text, language: Language }
 
 pub type Nesting {
   open: List<Element> = [],  // the outermost open <svg> or <math>, and what is open inside it
+  may_be_in_select: Bool = false,
+  may_begin_template: Bool = false,  // whether a <template> may be open with no element in it yet
   is_lost: Bool = false,
 }
 
@@ -22,13 +24,10 @@ pub fn Nesting.new() -> Nesting { Nesting {} }
 
 // Reads a start tag, whose name is in lower case.
 pub fn Nesting.start(edit self, name: Str, is_self_closing: Bool) -> Reading {
-  // <font> and <annotation-xml> depend on their attributes.
-  if @open.last() is some(parent) and (name == "font" or parent.name == "annotation-xml") {
-    @is_lost = true
-  }
+  if not @can_follow(name) { @is_lost = true }
 
-  if @open.size == max_open { @is_lost = true }
-  if @is_lost { return :unknown }
+  // Older browsers ignore most tags in a <select>, and newer ones don't.
+  if @is_lost or (@may_be_in_select and name != "script") { return :unknown }
 
   while ends_foreign_content(name) and @foreign_language() is not none { _ = @open.pop() }
   language = @foreign_language() else language_begun_by(name)
@@ -37,8 +36,27 @@ pub fn Nesting.start(edit self, name: Str, is_self_closing: Bool) -> Reading {
   :foreign
 }
 
+fn Nesting.can_follow(self, name: Str) -> Bool {
+  if @open.last() is some(parent) {
+    // <font> and <annotation-xml> depend on their attributes.
+    return name != "font" and parent.name != "annotation-xml" and @open.size < max_open
+  }
+
+  match name {
+    // A browser ignores most tags after <frameset>, and in a template that begins with <col>.
+    "frameset" => false
+    "col" => not @may_begin_template
+    "svg" | "math" | "template" => not @may_be_in_select
+    else => true
+  }
+}
+
 fn Nesting.start_html(edit self, name: Str) -> Reading {
-  if @open.is_empty() { return :html }
+  if @open.is_empty() {
+    if name == "select" { @may_be_in_select = true }
+    if name is "template" | "table" { @may_begin_template = name == "template" }
+    return :html
+  }
 
   // If a browser closes this element early, its end tag closes a foreign one with the same name.
   has_namesake = @open.any(element => element.name == name and element.language is not :html)
@@ -56,7 +74,13 @@ fn Nesting.start_html(edit self, name: Str) -> Reading {
 
 // Reads an end tag. It closes the foreign elements that were left open inside its own.
 pub fn Nesting.end(edit self, name: Str) {
-  if @is_lost or @open.is_empty() { return }
+  if @is_lost { return }
+  if @open.is_empty() {
+    if name == "select" { @may_be_in_select = false }
+    if name == "template" { @may_begin_template = true }  // It may have been inside another.
+    return
+  }
+
   found = @open.find_last_where(element => element.name == name or element.language is :html)
   if found is some(at)
       and @open[at].name == name

@@ -15,28 +15,37 @@ fn reading_after(tags: Str) -> Reading {
 }
 
 test reading_after {
-  "p /div /svg"                => :html
-  "svg"                        => :foreign
-  "svg/"                       => :html
-  "svg g path /svg"            => :html
-  "svg svg /svg"               => :foreign
-  "svg g p"                    => :html
-  "svg foreignobject"          => :html
+  "p /div /svg"                           => :html
+  "svg"                                   => :foreign
+  "svg/"                                  => :html
+  "svg g path /svg"                       => :html
+  "svg svg /svg"                          => :foreign
+  "svg g p"                               => :html
+  "svg foreignobject"                     => :html
   "svg foreignobject div br a /a /div /foreignobject" => :foreign
-  "svg desc svg p /p /desc"    => :foreign
-  "math mi"                    => :html
-  "math mi /mi"                => :foreign
-  "math svg desc"              => :foreign
-  "svg math mi"                => :foreign
-  "svg /math"                  => :unknown
-  "div svg /div"               => :unknown
-  "svg desc p /svg"            => :unknown
-  "svg desc p svg /p"          => :unknown
-  "svg desc td /td /desc /svg" => :unknown
-  "svg a desc a"               => :unknown
-  "svg font"                   => :unknown
-  "math annotation-xml"        => :unknown
-  "math mi mglyph"             => :unknown
+  "svg desc svg p /p /desc"               => :foreign
+  "math mi"                               => :html
+  "math mi /mi"                           => :foreign
+  "math svg desc"                         => :foreign
+  "svg math mi"                           => :foreign
+  "svg /math"                             => :unknown
+  "div svg /div"                          => :unknown
+  "svg desc p /svg"                       => :unknown
+  "svg desc p svg /p"                     => :unknown
+  "svg desc td /td /desc /svg"            => :unknown
+  "svg a desc a"                          => :unknown
+  "svg font"                              => :unknown
+  "math annotation-xml"                   => :unknown
+  "select option"                         => :unknown
+  "select option /select"                 => :html
+  "select svg /svg /select"               => :unknown
+  "select template /select"               => :unknown
+  "frameset /frameset"                    => :unknown
+  "table col"                             => :html
+  "template table col"                    => :html
+  "template col"                          => :unknown
+  "template template table /template col" => :unknown
+  "math mi mglyph"                        => :unknown
 }
 
 test "very deep SVG isn't followed" {
@@ -74,6 +83,18 @@ test "no value follows markup that may be either text or tags" {
     == "page:1: a value can't follow the markup in <textarea>, {refused}"
   expect shown(lost + `<![CDATA[><img alt="]]>{{ p }}">`)
     == "page:1: a value can't follow the markup in <![CDATA[, {refused}"
+}
+
+test "an element that a browser may ignore doesn't hide what is inside it" {
+  opening = each("<select>", "<frameset>", "<template><col>")
+  expect shown(opening + `<title></template><script>{{ p }}</script></title>`)
+    == "page:1: a value can't follow the markup in <title>, which a browser may read as either text or tags"
+}
+
+test "an ordinary <select> can hold values, and so can what follows it" {
+  template =
+    `<select><script>a<b</script><option value="{{ p }}">{{ p }}</select><title><b>{{ p }}</title>`
+  expect shown(template) == template.replace(`{{ p }}`, "&lt;")
 }
 
 test "ordinary SVG and MathML can hold values, and so can what follows them" {

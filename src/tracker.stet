@@ -231,6 +231,7 @@ fn Tracker.mode_in_declaration(self, byte: u8) -> Mode {
 }
 
 fn Tracker.mode_in_code(self, script: Script, byte: u8) -> Mode {
+  if @tag == "plaintext" { return @mode }  // It has no end tag.
   if @is_end_of_element(byte) {
     return if script is :in_nested_script {
       :code_element(:in_comment)

@@ -53,6 +53,7 @@ test "a value is refused in code" {
   expect place_after(each(`<script src="`, `<script src="/js/`)) fails :chooses_script("script")
   expect place_after(`<object data="`) fails :chooses_script("object")
   expect place_after("<style></script>") fails :in_code_element("style")
+  expect place_after("<plaintext></plaintext>") fails :in_code_element("plaintext")
   expect place_after(
     each("<script>", "<script/></scripts>", "<script><!--<script></script>")
   ) fails :in_code_element("script")
