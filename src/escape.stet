@@ -7,8 +7,9 @@ pub table Place | description: Str {
   link_part     | "part of a link"
 }
 
-// Whether the byte could begin or end a tag, or an attribute's value.
-pub spec fn is_markup(byte: u8) -> Bool { byte is '<' | '>' | '"' | '\'' }
+// Whether the byte could begin or end a tag, or an attribute's value. ESC counts, since it makes a
+// browser that takes the page for ISO-2022-JP read the template's next quotes as other characters.
+pub spec fn is_markup(byte: u8) -> Bool { byte is '<' | '>' | '"' | '\'' | 0x1b }
 
 // Whether the byte has no special meaning in any part of a link.
 fn is_unreserved(byte: u8) -> Bool {
@@ -50,6 +51,7 @@ fn add_byte(edit out: List<u8>, place: Place, byte: u8) {
     '>' => out.extend("&gt;")
     '"' => out.extend("&quot;")
     '\'' => out.extend("&#39;")
+    0x1b => out.extend("&#27;")
     else => out.push(byte)
   }
 }
@@ -77,6 +79,7 @@ spec fn spelling(place: Place, byte: u8) -> [u8] {
     '>' => "&gt;".bytes
     '"' => "&quot;".bytes
     '\'' => "&#39;".bytes
+    0x1b => "&#27;".bytes
     else => [byte]
   }
 }
@@ -100,6 +103,7 @@ spec fn without_references(page: [u8]) -> [u8] {
     ['&', 'g', 't', ';', ..] => ['>'] + without_references(page[4..])
     ['&', 'q', 'u', 'o', 't', ';', ..] => ['"'] + without_references(page[6..])
     ['&', '#', '3', '9', ';', ..] => ['\''] + without_references(page[5..])
+    ['&', '#', '2', '7', ';', ..] => [0x1b] + without_references(page[5..])
     [first, ..] => [first] + without_references(page[1..])
   }
 }

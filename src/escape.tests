@@ -6,6 +6,7 @@ test escaped_text {
   :text, `<b>"Tom" & 'Jo'</b>`                  => "&lt;b&gt;&quot;Tom&quot; &amp; &#39;Jo&#39;&lt;/b&gt;"
   :text, "&amp; café"                           => "&amp;amp; café"
   :attribute, `" onclick="x`                    => "&quot; onclick=&quot;x"
+  :attribute, "\u{1b}$B"                        => "&#27;$B"
   :whole_link, "https://a.test/x y?b=1&c=é#top" => "https://a.test/x%20y?b=1&amp;c=%C3%A9#top"
   :whole_link, "/already%20encoded"             => "/already%20encoded"
   :whole_link, "\t\\\"'<"                       => "%09%5C%22&#39;%3C"
