@@ -8,9 +8,26 @@ pub type Content = markup | value(Place)
 // A run of the page's bytes that one template line produced.
 pub data Piece { start: Size, end: Size, content: Content, origin: Origin }
 
+// Something that the page was given, before any escaping.
+pub spec data Input { text: [u8], is_value: Bool, origin: Origin }
+
+// The page ignores an input that is empty.
+pub spec fn input(text: [u8], is_value: Bool, origin: Origin) -> [Input] {
+  if text.is_empty() { [] } else { [Input { text, is_value, origin }] }
+}
+
+// Whether the piece is that input, with its origin: markup as it is, or a value escaped once.
+pub spec fn is_written(bytes: [u8], piece: Piece, given: Input) -> Bool {
+  piece.start <= piece.end <= bytes.size and piece.origin == given.origin and match piece.content {
+    :markup => not given.is_value and bytes[piece.start..piece.end] == given.text
+    :value(place) => given.is_value and bytes[piece.start..piece.end] == escaped(place, given.text)
+  }
+}
+
 pub type Page {
   pub readonly bytes: List<u8> = [],
   pub readonly pieces: List<Piece> = [],
+  pub readonly inputs: ProofOnly<List<Input>> = proof_only([]),
   tracker: Tracker,
 }
   // The pieces cover the page in order, with no gap and no overlap.
@@ -20,14 +37,19 @@ pub type Page {
       and @pieces[i].start < @pieces[i].end <= @bytes.size
   }
 
+  // Each piece is one input.
+  claim @inputs.size == @pieces.size
+    and every i in 0..@pieces.size { is_written(@bytes, @pieces[i], @inputs[i]) }
+
 pub fn Page.new() -> Page { Page { tracker: Tracker.new() } }
 
 // Adds a template's own text, as it is.
 pub fn Page.add_markup(edit self, markup: [u8], origin: Origin) fails Problem {
   claim if succeeds { @bytes == old @bytes + markup }
+  claim if succeeds { @inputs == old @inputs + input(markup, false, origin) }
 
   @tracker.read(markup) catch refusal { fail origin.problem(refusal.message()) }
-  @add(markup, :markup, origin)
+  @add(markup, :markup, origin, proof_only(markup))
 }
 
 // Adds data, escaped for where it lands.
@@ -36,6 +58,7 @@ pub fn Page.add_value(edit self, value: [u8], origin: Origin) fails Problem {
     @bytes == old @bytes + escaped((old @tracker).place(), value)
   }
 
+  claim if succeeds { @inputs == old @inputs + input(value, true, origin) }
   claim every i in (old @bytes.size)..@bytes.size { not is_markup(@bytes[i]) }
   claim @tracker.mode == old @tracker.mode
 
@@ -43,14 +66,19 @@ pub fn Page.add_value(edit self, value: [u8], origin: Origin) fails Problem {
     fail origin.problem(refusal.message())
   }
 
-  @add(bytes, :value(place), origin)
+  @add(bytes, :value(place), origin, proof_only(value))
 }
 
-fn Page.add(edit self, bytes: [u8], content: Content, origin: Origin) {
+fn Page.add(edit self, bytes: [u8], content: Content, origin: Origin, text: ProofOnly<List<u8>>) {
+  proved require bytes == if content is :value(place) { escaped(place, text) } else { text }
+  claim @bytes == old @bytes + bytes and identical(@tracker, old @tracker)
+  claim @inputs == old @inputs + input(text, content is :value(_), origin)
+
   if bytes.is_empty() { return }
   start = @bytes.size
   @bytes.extend(bytes)
   @pieces.push(Piece { start, end: @bytes.size, content, origin })
+  @inputs = proof_only(@inputs + input(text, content is :value(_), origin))
 }
 
 // A link is only checked when its attribute ends, so a page mustn't end in the middle of anything.
