@@ -7,19 +7,38 @@ pub fn Source.text(self) -> Text { "{@template.value}:{@line}" }
 
 // The tags that were followed to reach a line, innermost first. The pieces of a page share these.
 pub type Trail = Frozen<Step>?
-pub data Step { tag: Text, source: Source, outer: Trail }
+pub data Step { tag: Via, source: Source, outer: Trail }
+
+pub type Via =
+  | extends(layout: Text)
+  | block(name: Text)
+  | parent
+  | component(name: Text)
+  | slot(name: Text)
+  | item(index: Size, list: Text)
+
+fn Via.text(self) -> Text {
+  match self {
+    :extends(layout) => "extends \"{layout}\""
+    :block(name) => "block {name}"
+    :parent => "parent"
+    :component(name) => "component \"{name}\""
+    :slot(name) => "slot {name}"
+    :item(index, list) => "item {index + 1} of {list}"
+  }
+}
 
 pub data Origin { source: Source, trail: Trail = none }
 
 // Returns the trail for whatever the tag at this origin leads to.
-pub fn Origin.follow(self, take tag: Text) -> Trail {
+pub fn Origin.follow(self, take tag: Via) -> Trail {
   Frozen.of(Step { tag, source: @source, outer: @trail })
 }
 
 pub fn Origin.steps(self) -> List<Text> {
   var lines = List<Text>(), rest = @trail
   while rest is some(step) {
-    lines.push("via {step.tag} at {step.source.text()}")
+    lines.push("via {step.tag.text()} at {step.source.text()}")
     rest = step.outer
   }
 

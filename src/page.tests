@@ -19,7 +19,7 @@ test "each byte belongs to the line that added it" {
 test "a refused value is blamed on its line, with the way there" {
   var page = Page.new()
   page.add_markup("<", on_line(1))
-  origin = Origin { ..on_line(2), trail: on_line(9).follow("slot") }
+  origin = Origin { ..on_line(2), trail: on_line(9).follow(:slot("top")) }
   message = {
     page.add_value("script", origin)
     ""
@@ -28,7 +28,7 @@ test "a refused value is blamed on its line, with the way there" {
   }
 
   expect message
-    == "a:2: a value can't follow `<`, or name a tag or an attribute\n  via slot at a:9"
+    == "a:2: a value can't follow `<`, or name a tag or an attribute\n  via slot top at a:9"
   expect page.bytes == "<".bytes
 }
 

@@ -36,28 +36,34 @@ fn Scope.evaluate(self, source: Source, expression: Expression) -> Value fails P
   expression.evaluate(@variables) catch e { fail @at(source).problem(e.message) }
 }
 
-type Renderer { library: read Library, page: Page }
+// This keeps the renderer within the stack.
+const max_tag_depth = 3000
+
+// `room` is how many more tags can be entered.
+type Renderer { library: read Library, page: Page, room: Size = max_tag_depth }
 
 // Renders the last layout of the scope's lineage, whose blocks bring in the other templates.
 fn Renderer.template(edit self, scope: Scope) {
   var trail = scope.trail
   for template in scope.lineage.templates {
     layout = template.layout else return @body(template.body, Scope { ..scope, trail })
-    trail = Origin { source: layout.source, trail }.follow("extends \"{layout.name}\"")
+    trail = Origin { source: layout.source, trail }.follow(:extends(layout.name))
   }
 }
 
 fn Renderer.body(edit self, nodes: [Node], scope: Scope) fails Problem {
   for node in nodes {
-    @node(node, scope) catch TooDeep(_) {
+    if @room == 0 {
       fail scope.at(node.source).problem("this is nested too deeply, and may lead back to itself")
     }
+
+    @room -= 1
+    @node(node, scope)
+    @room += 1
   }
 }
 
 fn Renderer.node(edit self, node: Node, scope: Scope) {
-  max_depth 3000
-
   origin = scope.at(node.source)
   match node.action {
     :text(text) => @page.add_markup(text, origin)
@@ -76,18 +82,14 @@ fn Renderer.node(edit self, node: Node, scope: Scope) {
 
 fn Renderer.block(edit self, name: Str, origin: Origin, scope: Scope) {
   level = scope.lineage.winning_level(name) else panic("the tag's own template has this block")
-  @version(
-    Version { name, level, variables: scope.variables },
-    origin.follow("block {name}"),
-    scope,
-  )
+  @version(Version { name, level, variables: scope.variables }, origin.follow(:block(name)), scope)
 }
 
 fn Renderer.parent(edit self, origin: Origin, scope: Scope) {
   block = scope.block else panic("the parser only allows `parent` inside a block")
   level = scope.lineage.parent_level(block.name, block.level)
     else fail origin.problem("no layout above this template has a block named `{block.name}`")
-  @version(Version { ..block, level }, origin.follow("parent"), scope)
+  @version(Version { ..block, level }, origin.follow(:parent), scope)
 }
 
 fn Renderer.version(edit self, block: Version, trail: Trail, scope: Scope) {
@@ -97,24 +99,30 @@ fn Renderer.version(edit self, block: Version, trail: Trail, scope: Scope) {
 
 // A component starts a new scope, so it sees nothing of its caller's but the arguments.
 fn Renderer.component(edit self, call: Call, origin: Origin, scope: Scope) {
-  var names = Map<Text, Value>(), filled = Map<Text, Value>()
-  for name, argument in call.arguments { names[name] = scope.evaluate(origin.source, argument) }
-  for slot, _ in call.fragments.value { filled[slot] = :bool(true) }
-  names["filled"] = Value.of_fields(filled)
-
   @template(Scope {
     lineage: @library.lineage(call.component.name),
-    variables: Variables(names),
+    variables: component_variables(call, scope.variables, origin),
     caller: Frozen.of(Caller { fragments: call.fragments, scope }),
-    trail: origin.follow("component \"{call.component.name}\""),
+    trail: origin.follow(:component(call.component.name)),
   })
+}
+
+fn component_variables(call: Call, outer: Variables, origin: Origin) -> Variables fails Problem {
+  var names = Map<Text, Value>(), filled = Map<Text, Value>()
+  for name, argument in call.arguments {
+    names[name] = argument.evaluate(outer) catch e { fail origin.problem(e.message) }
+  }
+
+  for slot, _ in call.fragments.value { filled[slot] = :bool(true) }
+  names["filled"] = Value.of_fields(filled)
+  Variables(names)
 }
 
 // A fragment is rendered here, and not when it's passed, so that its values are escaped once, for
 // the place where the slot is. Its variables, blocks and slots are all its author's.
 fn Renderer.slot(edit self, name: Str, fallback: [Node], origin: Origin, scope: Scope) {
   if scope.caller is some(caller) and caller.fragments.value.get(name) is some(fragment) {
-    @body(fragment.body, Scope { ..caller.scope, trail: origin.follow("slot {name}") })
+    @body(fragment.body, Scope { ..caller.scope, trail: origin.follow(:slot(name)) })
   } else {
     @body(fallback, scope)
   }
@@ -137,12 +145,20 @@ fn Renderer.repeat(edit self, repeated: Loop, origin: Origin, scope: Scope) {
   )
 
   if items.value.is_empty() { @body(repeated.if_empty, scope) }
-  for index, item in items.value {
-    position = loop_position(index + 1, items.value.size)
-    variables = scope.variables.adding(Map.of_pairs([(repeated.name, item), ("loop", position)]))
-    trail = origin.follow("item {index + 1} of {repeated.items.written}")
+  for index in 0..items.value.size {
+    variables = item_variables(scope.variables, repeated.name, items.value, index)
+    trail = origin.follow(:item(index, repeated.items.written))
     @body(repeated.body, Scope { ..scope, variables, trail })
   }
+}
+
+fn item_variables(outer: Variables, name: Str, items: [Value], index: Size) -> Variables {
+  require index < items.size
+
+  var names = Map<Text, Value>()
+  names[name] = items[index]
+  names["loop"] = loop_position(index + 1, items.size)
+  outer.adding(names)
 }
 
 fn loop_position(index: Int, size: Int) -> Value {
