@@ -1,13 +1,17 @@
 // Walks the templates and writes the page.
+part meaning
+
 import ./expression { Expression }
 import ./library { Library }
 import ./lineage { Lineage }
 import ./origin { Origin, Problem, Source, Trail }
-import ./page { Page }
+import ./page { Input, Page, input }
 import ./template { Branch, Call, Fragments, Loop, Node }
 import ./value { Value, Variables, describe }
 
 pub fn render(library: Library, page_name: Str, variables: Variables) -> Page fails Problem {
+  claim if succeeds { result.inputs == meaning(library, page_name, variables) }
+
   var renderer = Renderer { library, page: Page.new() }
   renderer.template(Scope { lineage: library.lineage(page_name), variables })
   renderer.page.check_end()
@@ -44,6 +48,8 @@ type Renderer { library: read Library, page: Page, room: Size = max_tag_depth }
 
 // Renders the last layout of the scope's lineage, whose blocks bring in the other templates.
 fn Renderer.template(edit self, scope: Scope) {
+  claim if succeeds { @added(old self, @at(scope).template(0, scope.trail)) }
+
   var trail = scope.trail
   for template in scope.lineage.templates {
     layout = template.layout else return @body(template.body, Scope { ..scope, trail })
@@ -52,6 +58,8 @@ fn Renderer.template(edit self, scope: Scope) {
 }
 
 fn Renderer.body(edit self, nodes: [Node], scope: Scope) fails Problem {
+  claim if succeeds { @added(old self, @at(scope).body(nodes)) }
+
   for node in nodes {
     if @room == 0 {
       fail scope.at(node.source).problem("this is nested too deeply, and may lead back to itself")
@@ -64,6 +72,8 @@ fn Renderer.body(edit self, nodes: [Node], scope: Scope) fails Problem {
 }
 
 fn Renderer.node(edit self, node: Node, scope: Scope) {
+  claim if succeeds { @added(old self, @at(scope).node(node)) }
+
   origin = scope.at(node.source)
   match node.action {
     :text(text) => @page.add_markup(text, origin)
@@ -81,11 +91,17 @@ fn Renderer.node(edit self, node: Node, scope: Scope) {
 }
 
 fn Renderer.block(edit self, name: Str, origin: Origin, scope: Scope) {
+  claim if succeeds {
+    @added(old self, @at(scope).version(name, 0, scope.variables, origin.follow(:block(name))))
+  }
+
   level = scope.lineage.winning_level(name) else panic("the tag's own template has this block")
   @version(Version { name, level, variables: scope.variables }, origin.follow(:block(name)), scope)
 }
 
 fn Renderer.parent(edit self, origin: Origin, scope: Scope) {
+  claim if succeeds { @added(old self, @at(scope).parent(origin)) }
+
   block = scope.block else panic("the parser only allows `parent` inside a block")
   level = scope.lineage.parent_level(block.name, block.level)
     else fail origin.problem("no layout above this template has a block named `{block.name}`")
@@ -93,12 +109,18 @@ fn Renderer.parent(edit self, origin: Origin, scope: Scope) {
 }
 
 fn Renderer.version(edit self, block: Version, trail: Trail, scope: Scope) {
+  claim if succeeds {
+    @added(old self, @at(scope).version(block.name, block.level, block.variables, trail))
+  }
+
   body = scope.lineage.templates[block.level].blocks[block.name]
   @body(body, Scope { ..scope, variables: block.variables, block, trail })
 }
 
 // A component starts a new scope, so it sees nothing of its caller's but the arguments.
 fn Renderer.component(edit self, call: Call, origin: Origin, scope: Scope) {
+  claim if succeeds { @added(old self, @at(scope).component(call, origin)) }
+
   @template(Scope {
     lineage: @library.lineage(call.component.name),
     variables: component_variables(call, scope.variables, origin),
@@ -121,6 +143,8 @@ fn component_variables(call: Call, outer: Variables, origin: Origin) -> Variable
 // A fragment is rendered here, and not when it's passed, so that its values are escaped once, for
 // the place where the slot is. Its variables, blocks and slots are all its author's.
 fn Renderer.slot(edit self, name: Str, fallback: [Node], origin: Origin, scope: Scope) {
+  claim if succeeds { @added(old self, @at(scope).slot(name, fallback, origin)) }
+
   if scope.caller is some(caller) and caller.fragments.value.get(name) is some(fragment) {
     @body(fragment.body, Scope { ..caller.scope, trail: origin.follow(:slot(name)) })
   } else {
@@ -129,6 +153,8 @@ fn Renderer.slot(edit self, name: Str, fallback: [Node], origin: Origin, scope: 
 }
 
 fn Renderer.choose(edit self, branches: [Branch], otherwise: [Node], scope: Scope) {
+  claim if succeeds { @added(old self, @at(scope).choice(branches, otherwise)) }
+
   for branch in branches {
     if scope.evaluate(branch.source, branch.condition).is_true() {
       return @body(branch.body, scope)
@@ -139,13 +165,18 @@ fn Renderer.choose(edit self, branches: [Branch], otherwise: [Node], scope: Scop
 }
 
 fn Renderer.repeat(edit self, repeated: Loop, origin: Origin, scope: Scope) {
+  claim if succeeds { @added(old self, @at(scope).repetition(repeated, origin)) }
+
   value = scope.evaluate(origin.source, repeated.items)
   :list(items) = value else fail origin.problem(
     "can't loop over `{repeated.items.written}`, which is {describe(value)}"
   )
 
   if items.value.is_empty() { @body(repeated.if_empty, scope) }
+  spec before = self
   for index in 0..items.value.size {
+    invariant @added(before, before.at(scope).items(repeated, items, index, origin))
+
     variables = item_variables(scope.variables, repeated.name, items.value, index)
     trail = origin.follow(:item(index, repeated.items.written))
     @body(repeated.body, Scope { ..scope, variables, trail })
