@@ -159,6 +159,8 @@ fn parse_word(edit input: Scanner) -> Form {
 pub data Unprintable { message: Text }
 
 pub fn Expression.evaluate(self, variables: Variables) -> Value fails Unprintable {
+  claim if @form is :variable(name) { succeeds and identical(result, variables.value_of(name)) }
+
   match @form {
     :constant(value) => value
     :variable(name) => variables.get(name)

@@ -15,6 +15,15 @@ pub type Library { lineages: Map<Text, Frozen<Lineage>> }
 // the page itself, since any other name is a mistake in the template that has it.
 pub fn Library.load(page_name: Str, read: fn(Str) -> Text fails Unreadable) -> Library
     fails Problem | Unreadable {
+  // Each name leads to the template that was read for it, and then to that one's layouts in order.
+  claim if succeeds {
+    any read_all(_, _) returned templates {
+      every name, lineage in result.lineages {
+        templates.has(name) and is_lineage_of(lineage.value, templates[name], templates)
+      }
+    }
+  }
+
   templates = read_all(page_name, read)
   var library = Library { lineages: Map() }
   for name, template in templates {
@@ -35,6 +44,8 @@ pub fn Library.load(page_name: Str, read: fn(Str) -> Text fails Unreadable) -> L
 pub fn Library.names(self) -> List<Text> { @lineages.keys() }
 
 pub fn Library.lineage(self, name: Str) -> Frozen<Lineage> {
+  claim identical(@lineages.get(name), result)
+
   @lineages.get(name) else panic("`load` reads every template that is named")
 }
 
@@ -53,9 +64,25 @@ fn read_all(page_name: Str, read: fn(Str) -> Text fails Unreadable) -> Templates
   templates
 }
 
+// Whether it starts with the template, has each one's layout next, and goes all the way up.
+spec fn is_lineage_of(lineage: Lineage, template: Frozen<Template>, templates: Templates) -> Bool {
+  is_chain(lineage.templates, template, templates) and lineage.templates.last()?.layout is none
+}
+
+spec fn is_chain(chain: [Frozen<Template>], first: Frozen<Template>, templates: Templates) -> Bool {
+  chain.size > 0 and identical(chain[0], first) and every i in 1..chain.size {
+    chain[i - 1].layout is some(layout) and identical(templates.get(layout.name), chain[i])
+  }
+}
+
 fn lineage_of(template: Frozen<Template>, templates: Templates) -> Lineage fails Problem {
+  claim if succeeds { is_lineage_of(result, template, templates) }
+
   var lineage = Lineage { templates: [template] }, seen = Set<Text>(), next = template.layout
   while next is some(layout) {
+    invariant is_chain(lineage.templates, template, templates)
+    invariant next == lineage.templates.last()?.layout
+
     if seen.has(layout.name) {
       fail layout.source.problem("\"{layout.name}\" extends itself, by way of this line")
     }

@@ -62,6 +62,13 @@ fn main() -> u8 {
 fn run(options: Options) fails Failure {
   // Nothing is written unless the whole page has been rendered.
   claim before io.save_or_print(_, _) { render returned _ }
+
+  // What is written is the rendered page itself, or an explanation.
+  claim before write(_, bytes) {
+    options.command is :explain(_, _, _)
+      or any render(_, _, _) returned page { bytes == page.bytes }
+  }
+
   claim never uses files except [files.read, io.save_or_print]
 
   match options.command {

@@ -142,6 +142,36 @@ spec fn Setting.items(
   fail Mistake {}
 }
 
+// Nothing that a component has, whether a variable, a block or a layout, changes a fragment.
+pub proof fn fragment_ignores_component(setting: Setting, other: Scope, name: Str, origin: Origin) {
+  require setting.scope.caller is some(caller) and caller.fragments.value.has(name)
+  require identical(other.caller, setting.scope.caller)
+  claim if setting.slot(name, [], origin) returns shown {
+    setting.inside(other).slot(name, [], origin) == shown
+  }
+}
+
+// A block never shows a version that a more specific template has replaced, and `parent`, which
+// starts one level up, never skips one.
+pub proof fn nearest_version_is_shown(
+  setting: Setting,
+  name: Str,
+  lowest: Size,
+  level: Size,
+  variables: Variables,
+  trail: Trail,
+) {
+  require lowest <= level < setting.scope.lineage.templates.size
+  require every i in lowest..=level {
+    setting.scope.lineage.templates[i].blocks.has(name) == (i == level)
+  }
+
+  claim if setting.version(name, lowest, variables, trail) returns shown {
+    scope = Scope { ..setting.scope, variables, block: Version { name, level, variables }, trail }
+    shown == setting.inside(scope).body(scope.lineage.templates[level].blocks[name])
+  }
+}
+
 spec fn Renderer.at(self, scope: Scope) -> Setting {
   Setting { library: @library, room: @room, scope }
 }

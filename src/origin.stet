@@ -32,6 +32,11 @@ pub data Origin { source: Source, trail: Trail = none }
 
 // Returns the trail for whatever the tag at this origin leads to.
 pub fn Origin.follow(self, take tag: Via) -> Trail {
+  claim result is some(step)
+    and step.tag == tag
+    and step.source == @source
+    and identical(step.outer, @trail)
+
   Frozen.of(Step { tag, source: @source, outer: @trail })
 }
 

@@ -41,6 +41,14 @@ pub type Page {
   claim @inputs.size == @pieces.size
     and every i in 0..@pieces.size { is_written(@bytes, @pieces[i], @inputs[i]) }
 
+// Whatever could open a tag or leave an attribute was written by a template, and not by data.
+pub proof fn data_is_never_markup(page: Page, index: Size) {
+  require index < page.pieces.size and page.inputs[index].is_value
+  claim every at in page.pieces[index].start..page.pieces[index].end {
+    not is_markup(page.bytes[at])
+  }
+}
+
 pub fn Page.new() -> Page { Page { tracker: Tracker.new() } }
 
 // Adds a template's own text, as it is.

@@ -130,6 +130,18 @@ fn Renderer.component(edit self, call: Call, origin: Origin, scope: Scope) {
 }
 
 fn component_variables(call: Call, outer: Variables, origin: Origin) -> Variables fails Problem {
+  // It sees its arguments and `filled`, and nothing else.
+  claim if succeeds {
+    every name: Text {
+      name == "filled"
+        or if call.arguments.get(name) is some(argument) {
+          identical(result.value_of(name), argument.evaluate(outer))
+        } else {
+          result.value_of(name) is :missing
+        }
+    }
+  }
+
   var names = Map<Text, Value>(), filled = Map<Text, Value>()
   for name, argument in call.arguments {
     names[name] = argument.evaluate(outer) catch e { fail origin.problem(e.message) }
@@ -185,6 +197,10 @@ fn Renderer.repeat(edit self, repeated: Loop, origin: Origin, scope: Scope) {
 
 fn item_variables(outer: Variables, name: Str, items: [Value], index: Size) -> Variables {
   require index < items.size
+  claim name == "loop" or identical(result.value_of(name), items[index])
+  claim every other: Text {
+    other == name or other == "loop" or identical(result.value_of(other), outer.value_of(other))
+  }
 
   var names = Map<Text, Value>()
   names[name] = items[index]

@@ -104,7 +104,15 @@ pub fn Variables.adding(self, take names: Map<Text, Value>) -> Variables {
   Variables { names: Frozen.of(names), outer: Frozen.of(self) }
 }
 
+pub spec fn Variables.value_of(self, name: Str) -> Value {
+  if @names.value.has(name) { return @names.value[name] }
+  outer = @outer else return :missing
+  outer.value.value_of(name)
+}
+
 pub fn Variables.get(self, name: Str) -> Value {
+  claim identical(result, @value_of(name))
+
   if @names.value.get(name) is some(value) { return value }
   if @outer is some(outer) { outer.value.get(name) } else { :missing }
 }
