@@ -5,9 +5,27 @@ import ./refusal { Refusal }
 
 const scheme_bytes = ascii_set_where(c => c is 'a'..='z' | 'A'..='Z' | '0'..='9' | '+' | '-' | '.')
 
+// Whether a browser takes this attribute's value for an address, and not for code to run or show.
+pub spec fn is_harmless(written: [u8]) -> Bool {
+  if written.size > 1 << 48 { return false }  // No page is that long.
+  if as_browser_reads(written) returns link {
+    return not begins_with(link.bytes, "javascript:")
+      and not begins_with(link.bytes, "vbscript:")
+      and not begins_with(link.bytes, "data:")
+  }
+
+  false
+}
+
+spec fn begins_with(link: [u8], lower: [u8]) -> Bool {
+  link.size >= lower.size and every i in 0..lower.size { link[i].lower_ascii() == lower[i] }
+}
+
 // `written` is the attribute's value as it is in the page, and its first `fixed_size` bytes are
 // those that came before any data.
 pub fn check_link(written: [u8], fixed_size: Size) fails Refusal {
+  claim if succeeds { is_harmless(written) }
+
   link = as_browser_reads(written)
   fixed = as_browser_reads(written[..fixed_size])
   if scheme_of(link) is some(scheme) {
@@ -49,6 +67,10 @@ fn as_browser_reads(written: [u8]) -> Text {
 }
 
 fn scheme_of(link: Str) -> Text? {
+  claim if begins_with(link.bytes, "javascript:") { result == "javascript" }
+  claim if begins_with(link.bytes, "vbscript:") { result == "vbscript" }
+  claim if begins_with(link.bytes, "data:") { result == "data" }
+
   end = link.skip(0, scheme_bytes)
   if link.get(end) == ':' and link[0].is_letter() { link[..end].lower_ascii() } else { none }
 }

@@ -181,4 +181,5 @@ spec fn Renderer.added(self, before: Renderer, inputs: [Input]) -> Bool {
   @page.inputs == before.page.inputs + inputs
     and @room == before.room
     and identical(@library, before.library)
+    and (@page.is_tracked() or not before.page.is_tracked())
 }

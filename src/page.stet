@@ -1,7 +1,7 @@
 // The page as it's written. Every byte goes through here, and is stored with its origin.
 import ./escape { Place, escaped, is_markup }
 import ./origin { Origin, Problem }
-import ./tracker { Tracker }
+import ./tracker { Tracker, is_harmless_link }
 
 pub type Content = markup | value(Place)
 
@@ -49,12 +49,36 @@ pub proof fn data_is_never_markup(page: Page, index: Size) {
   }
 }
 
-pub fn Page.new() -> Page { Page { tracker: Tracker.new() } }
+// Whether the tracker has read exactly the page's bytes, and knows of each value in a link. That
+// stops being so if some markup is refused.
+pub spec fn Page.is_tracked(self) -> Bool {
+  @tracker.is_sound() and @tracker.history == @bytes and every piece in @pieces {
+    if piece.content is :value(:whole_link | :link_part) { @tracker.is_in_link(piece.start) }
+  }
+}
+
+// Whether each value in a link is in one that has ended, and that isn't a script.
+pub spec fn Page.has_harmless_links(self) -> Bool {
+  every piece in @pieces {
+    if piece.content is :value(:whole_link | :link_part) {
+      any link in @tracker.links {
+        link.start <= piece.start < link.end and is_harmless_link(@bytes, link)
+      }
+    }
+  }
+}
+
+pub fn Page.new() -> Page {
+  claim result.is_tracked() and result.inputs.is_empty()
+
+  Page { tracker: Tracker.new() }
+}
 
 // Adds a template's own text, as it is.
 pub fn Page.add_markup(edit self, markup: [u8], origin: Origin) fails Problem {
   claim if succeeds { @bytes == old @bytes + markup }
   claim if succeeds { @inputs == old @inputs + input(markup, false, origin) }
+  claim if succeeds and (old self).is_tracked() { @is_tracked() }
 
   @tracker.read(markup) catch refusal { fail origin.problem(refusal.message()) }
   @add(markup, :markup, origin, proof_only(markup))
@@ -67,6 +91,7 @@ pub fn Page.add_value(edit self, value: [u8], origin: Origin) fails Problem {
   }
 
   claim if succeeds { @inputs == old @inputs + input(value, true, origin) }
+  claim if succeeds and (old self).is_tracked() { @is_tracked() }
   claim every i in (old @bytes.size)..@bytes.size { not is_markup(@bytes[i]) }
   claim @tracker.mode == old @tracker.mode
 
@@ -81,6 +106,13 @@ fn Page.add(edit self, bytes: [u8], content: Content, origin: Origin, text: Proo
   proved require bytes == if content is :value(place) { escaped(place, text) } else { text }
   claim @bytes == old @bytes + bytes and identical(@tracker, old @tracker)
   claim @inputs == old @inputs + input(text, content is :value(_), origin)
+  claim @pieces
+    == old @pieces
+      + if bytes.is_empty() {
+        []
+      } else {
+        [Piece { start: (old @bytes).size, end: @bytes.size, content, origin }]
+      }
 
   if bytes.is_empty() { return }
   start = @bytes.size
@@ -91,6 +123,8 @@ fn Page.add(edit self, bytes: [u8], content: Content, origin: Origin, text: Proo
 
 // A link is only checked when its attribute ends, so a page mustn't end in the middle of anything.
 pub fn Page.check_end(self) fails Problem {
+  claim if succeeds and @is_tracked() { @has_harmless_links() }
+
   if @tracker.mode is not :text and @pieces.last() is some(last) {
     fail last.origin.problem("the page ends inside {@tracker.unfinished_part()}")
   }

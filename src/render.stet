@@ -11,6 +11,7 @@ import ./value { Value, Variables, describe }
 
 pub fn render(library: Library, page_name: Str, variables: Variables) -> Page fails Problem {
   claim if succeeds { result.inputs == meaning(library, page_name, variables) }
+  claim if succeeds { result.is_tracked() and result.has_harmless_links() }
 
   var renderer = Renderer { library, page: Page.new() }
   renderer.template(Scope { lineage: library.lineage(page_name), variables })

@@ -3,9 +3,11 @@
 // It reads the output and not the templates, so it makes no difference which layout, block or
 // fragment opened a tag. The modes are those of the HTML standard, merged where the difference
 // doesn't move the start or the end of anything.
+part checked_links
+
 import ./doubt { Doubts }
 import ./escape { Place, escape, escaped }
-import ./links { check_link, leaves_folder }
+import ./links { check_link, is_harmless, leaves_folder }
 import ./nesting { Nesting, Reading, is_code_element }
 import ./refusal { Refusal }
 
@@ -46,6 +48,9 @@ pub type Tracker {
   first_value_at: Size? = none,  // where in `recent` the first value begins, in a link
   nesting: Nesting = Nesting.new(),
   doubts: Doubts = Doubts.new(),
+  pub readonly history: ProofOnly<List<u8>> = proof_only([]),  // every byte that has been read
+  // the finished links that hold values
+  pub readonly links: ProofOnly<List<Link>> = proof_only([]),
 }
 
 pub fn Tracker.new() -> Tracker { Tracker {} }
@@ -55,9 +60,14 @@ fn ends_name(byte: u8) -> Bool { is_space(byte) or byte is '/' | '>' }
 
 // Reads a template's own text. Fails if that ends a link which a value has made unsafe.
 pub fn Tracker.read(edit self, markup: [u8]) fails Refusal {
-  for byte in markup {
+  claim if succeeds and (old self).is_sound() { @follows(old self, markup) }
+
+  for index, byte in markup {
+    invariant if (old self).is_sound() { @follows(old self, markup[..index]) }
+
     if @first_value_at is some(at) and @mode is :quoted_value(quote) and byte == quote.byte {
       check_link(@recent, at)
+      @links = proof_only(@links + [Link { start: @link_start(), end: @history.size }])
       @first_value_at = none
     }
 
@@ -75,6 +85,14 @@ pub fn Tracker.read_value(edit self, value: [u8]) -> (Place, List<u8>) fails Ref
   claim if succeeds { @mode is :text | :text_element | :quoted_value(_) }
   claim @mode == old @mode
 
+  claim if succeeds and (old self).is_sound() { @follows(old self, result.1) }
+  claim if succeeds
+      and (old self).is_sound()
+      and result.0 is :whole_link | :link_part
+      and value.size > 0 {
+    @is_in_link((old @history).size)
+  }
+
   place = @place()
   if place is :link_part and leaves_folder(@recent, value) { fail Refusal.leaves_folder }
   if place is :whole_link | :link_part and @first_value_at is none {
@@ -87,6 +105,17 @@ pub fn Tracker.read_value(edit self, value: [u8]) -> (Place, List<u8>) fails Ref
 }
 
 fn Tracker.read_byte(edit self, byte: u8) {
+  claim @history == old @history + [byte]
+    and @links == old @links
+    and @first_value_at == old @first_value_at
+  claim if old @mode is :quoted_value(quote) and byte != quote.byte {
+    @mode == old @mode and @recent == old @recent + [byte]
+  } else if @mode is :quoted_value(quote) {
+    byte == quote.byte and @recent.is_empty()
+  }
+
+  claim if old @mode is :text | :text_element and byte != '<' { @mode == old @mode }
+
   if @doubts.is_at_noscript_end() and ends_name(byte) { @end_noscript() }
   @doubts.read_byte(@previous, byte)
   next = if byte == '>' and @is_in_tag() { @finish_tag() } else { @mode_after(byte) }
@@ -100,6 +129,7 @@ fn Tracker.read_byte(edit self, byte: u8) {
     byte == '&' or (@is_in_reference and (byte.is_letter() or byte.is_digit() or byte == '#'))
   if next == @mode { @recent.push(byte) } else { @change_mode(next, byte) }
   @previous = byte
+  @history = proof_only(@history + [byte])
 }
 
 // With scripts on, the element ends here, wherever its tags have led the tracker.
@@ -263,6 +293,17 @@ fn Tracker.has_just_read(self, text: [u8]) -> Bool {
 
 // Returns how a value has to be escaped here, or fails if no escape would make it safe.
 pub fn Tracker.place(self) -> Place fails Refusal {
+  claim if succeeds and @mode is :quoted_value(_) {
+    not @attribute.starts_with("on") and @attribute is not "style" | "srcdoc"
+  }
+
+  // An address is never taken for an ordinary attribute, which wouldn't be checked.
+  claim if succeeds
+      and @mode is :quoted_value(_)
+      and @attribute is "href" | "xlink:href" | "src" | "action" | "formaction" {
+    result is :whole_link | :link_part
+  }
+
   place: Place = match @mode {
     :text | :text_element => :text
     :quoted_value(_) => @place_in_attribute()
