@@ -35,6 +35,11 @@ echo '<a href="{% for row in rows %}/{{ row }}{% endfor %}">' > site/wide
 run explain site wide --data rows.json > out
 expect_equal "$(grep -c 'part of a link' out)" 200000
 
+# SVG whose elements are never closed, and many a <noscript> after it.
+echo '<svg>{% for row in rows %}<g id="{{ row }}">{% endfor %}</svg>' > site/svg
+echo '{% for row in rows %}<noscript><title>{{ row }}</title></noscript>{% endfor %}' >> site/svg
+expect_equal "$(run render site svg --data rows.json | grep -oF 'a&amp;b' | wc -l)" 399998
+
 # A long template, on one line.
 repeat 200000 '{% if true %}{{ 1 }}{% endif %}' > site/tags
 expect_equal "$(run render site tags | tr -d 1)" ''

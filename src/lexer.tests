@@ -1,0 +1,48 @@
+// The proofs begin with parsed templates. This tests the lines that the lexer gives them.
+import ./sites { page_of }
+
+// Each `@` becomes the number of the line that it's on.
+table Scrap  | text: Str {
+  word       | "w@"
+  space      | " \t"
+  line_feed  | "\n"
+  windows    | "\r\n"
+  value      | `{{ @ }}`
+  trimmed    | `{{- @ -}}`
+  long_value | "\{\{ @\n}}"
+  comment    | "\{# a\nb #}"
+  trimming   | "\{#- a -#}"
+  condition  | "\{% if true %}\nw@\n  \{% endif -%}"
+  verbatim   | "\{% verbatim %}\n\{\{w@\n\{% endverbatim %}"
+}
+
+test "each piece is on the line that it names, whatever whitespace is dropped" (
+  scraps: List<Scrap>,
+  has_mark: Bool,
+) {
+  var template = if has_mark { "\u{feff}" } else { "" }, line = 1, numbers = List<Int>()
+  for char in scraps.map(scrap => scrap.text).join("").chars {
+    if char == '\n' { line += 1 }
+    if char == '@' {
+      template.add("{line}")
+      numbers.push(line)
+    } else {
+      template.push_char(char)
+    }
+  }
+
+  page = page_of([("page", template)], `{}`)
+  lines = template.split('\n').map(text => "{text}\n")
+  var found = List<Int>()
+  for piece in page.pieces {
+    text = page.bytes[piece.start..piece.end].utf8_lossy()
+    expect lines[piece.origin.source.line - 1].contains(text)
+    for digits in text.split_in(ascii_set("w\{ \t\r\n")) {
+      number = digits.to_int() else continue
+      expect number == piece.origin.source.line
+      found.push(number)
+    }
+  }
+
+  expect found == numbers
+}
