@@ -48,8 +48,8 @@ pub type Tracker {
   first_value_at: Size? = none,  // where in `recent` the first value begins, in a link
   nesting: Nesting = Nesting.new(),
   doubts: Doubts = Doubts.new(),
-  pub readonly history: ProofOnly<List<u8>> = proof_only([]),  // every byte that has been read
-  // the finished links that hold values
+  // Every byte that has been read, and the finished links that hold values.
+  pub readonly history: ProofOnly<List<u8>> = proof_only([]),
   pub readonly links: ProofOnly<List<Link>> = proof_only([]),
 }
 
@@ -153,7 +153,7 @@ fn Tracker.change_mode(edit self, next: Mode, byte: u8) {
 fn Tracker.note_end_of_mode(edit self, next: Mode) {
   match @mode {
     :tag_open => @is_end_tag = next is :end_tag_open
-    :tag_name => @tag = @recent_name()
+    :tag_name if next is :before_attribute => @tag = @recent_name()
     :attribute_name => @attribute = @recent_name()
     :text_element_tag | :code_element(_) if next is :text | :before_attribute => {
       @is_end_tag = true
@@ -166,16 +166,16 @@ fn Tracker.note_end_of_mode(edit self, next: Mode) {
 
 // Reads the `>` of a tag, and returns the mode for what follows it.
 fn Tracker.finish_tag(edit self) -> Mode {
-  name = if @mode is :tag_name { @recent_name() } else { @tag }
+  if @mode is :tag_name { @tag = @recent_name() }
   if @is_end_tag {
-    @nesting.end(name)
+    @nesting.end(@tag)
     return :text
   }
 
-  reading = @nesting.start(name, @is_self_closing())
-  if name == "noscript" and reading is not :foreign { @doubts.begin_noscript() }
-  mode = mode_inside(name, reading)
-  if reading is :unknown and mode is not :text { @doubts.begin_text("<{name}>") }
+  reading = @nesting.start(@tag, @is_self_closing())
+  if @tag == "noscript" and reading is not :foreign { @doubts.begin_noscript() }
+  mode = mode_inside(@tag, reading)
+  if reading is :unknown and mode is not :text { @doubts.begin_text("<{@tag}>") }
   mode
 }
 
