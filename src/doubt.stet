@@ -37,6 +37,9 @@ pub fn Doubts.end_noscript(edit self, is_agreed: Bool) {
   if not is_agreed { @dispute("<noscript>") }
 }
 
+// Most of a page is in no doubt, and its bytes needn't be read here.
+pub fn Doubts.is_watching(self) -> Bool { @noscript_progress is not none or @doubted is not none }
+
 pub fn Doubts.read_byte(edit self, previous: u8, byte: u8) {
   if @noscript_progress is some(progress) {
     is_next = noscript_end.bytes.get(progress) == byte.lower_ascii()

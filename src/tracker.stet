@@ -104,7 +104,7 @@ pub fn Tracker.read_value(edit self, value: [u8]) -> (Place, List<u8>) fails Ref
   (place, bytes)
 }
 
-fn Tracker.read_byte(edit self, byte: u8) {
+inline fn Tracker.read_byte(edit self, byte: u8) {
   claim @history == old @history + [byte]
     and @links == old @links
     and @first_value_at == old @first_value_at
@@ -116,8 +116,11 @@ fn Tracker.read_byte(edit self, byte: u8) {
 
   claim if old @mode is :text | :text_element and byte != '<' { @mode == old @mode }
 
-  if @doubts.is_at_noscript_end() and ends_name(byte) { @end_noscript() }
-  @doubts.read_byte(@previous, byte)
+  if @doubts.is_watching() {
+    if @doubts.is_at_noscript_end() and ends_name(byte) { @end_noscript() }
+    @doubts.read_byte(@previous, byte)
+  }
+
   next = if byte == '>' and @is_in_tag() { @finish_tag() } else { @mode_after(byte) }
 
   // Where `<![CDATA[` may be a comment instead, that ends at the first `>`.
