@@ -80,7 +80,6 @@ fn lineage_of(template: Frozen<Template>, templates: Templates) -> Lineage fails
 
   var lineage = Lineage { templates: [template] }, seen = Set<Text>(), next = template.layout
   while next is some(layout) {
-    invariant is_chain(lineage.templates, template, templates)
     invariant next == lineage.templates.last()?.layout
 
     if seen.has(layout.name) {

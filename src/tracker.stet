@@ -63,6 +63,7 @@ pub fn Tracker.read(edit self, markup: [u8]) fails Refusal {
   claim if succeeds and (old self).is_sound() { @follows(old self, markup) }
 
   for index, byte in markup {
+    // An open link only ends at its quote, so it can't get past the check below.
     invariant if (old self).is_sound() { @follows(old self, markup[..index]) }
 
     if @first_value_at is some(at) and @mode is :quoted_value(quote) and byte == quote.byte {
