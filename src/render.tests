@@ -136,3 +136,29 @@ test "mistakes in using a component are reported, even if it isn't shown" {
   expect composed(`{% component "outer" a=1 a=2 %}`, "") == "page:1: `a` is given twice"
   expect composed(`{% fill a %}{% endfill %}`, "") == "page:1: unexpected `fill`"
 }
+
+test "true and false in the data choose a branch, and can be printed" {
+  template = `{% for x in xs %}{% if x %}+{% else %}-{% endif %}{{ x }}{% endfor %}`
+  expect outcome_of([("page", template)], `{"xs": [true, false]}`) == "+true-false"
+}
+
+test "a mistake in a condition, a list or an argument is blamed on its own line" {
+  missing = "page:2: can't print `gone`, which is missing"
+  expect listed("\{% if none %}\n\{% elif gone ~ 1 %}\{% endif %}") == missing
+  expect listed("\n\{% for y in gone ~ 1 %}\{% endfor %}") == missing
+  expect composed("\n\{% component 'outer' a=gone ~ 1 %}\{% endcomponent %}", "") == missing
+}
+
+test "a template can't take the names that the renderer gives" {
+  expect listed(`{% for loop in xs %}`)
+    == "page:1: `loop` is taken: it holds the position in the list"
+  expect listed(`{% component "a" filled=1 %}`)
+    == "page:1: `filled` is taken: it says which slots are filled"
+}
+
+test "a page can't end inside anything but text" {
+  expect shown(each("<!-- a", "<!doctype", "<svg><![CDATA["))
+    == "page:1: the page ends inside an HTML comment or declaration"
+  expect shown(each("<", "<p ", "<p id=a")) == "page:1: the page ends inside a tag"
+  expect shown("<title>") == "page:1: the page ends inside <title>"
+}
