@@ -10,6 +10,11 @@
   its place would let the page be published with nobody noticing.
 - **May data ever be inserted as HTML?** No. The spec says that it can never open a tag, so there
   is no "raw" or "safe" switch.
+- **What happens where browsers may disagree about the markup?** No value may follow it, anywhere in
+  the page. That refuses a few pages which would have been harmless. The cases are listed below.
+- **Does "exactly what I gave" in rule 2 cover the characters that HTML itself drops?** Today they're
+  written as they are. A browser then reads CR as a line feed, drops or replaces NUL, and drops a
+  line break that comes first in a `<pre>` or a `<textarea>`.
 
 ## Rules that must always hold
 1. My data can never open a tag, close one, or get out of the attribute that I put it in.
@@ -37,6 +42,15 @@
 - A value is also refused in `style`, `srcdoc` and any attribute that begins with `on`, in what
   SVG's `<set>` and `<animate>` assign, and inside `<iframe>`, `<noembed>`, `<noframes>`,
   `<plaintext>` and `<xmp>`.
+- No value can follow a `</noscript>` that is inside a tag, a comment or another element's text. In
+  a `<noscript>`, a value also can't directly follow the start of that end tag, such as `<`.
+- Where it isn't certain that a `<title>`, `<textarea>`, `<script>`, `<style>` or the like is read
+  as HTML, no value can follow anything in it that looks like a tag, or a `>` in a CDATA section.
+  That is so in a `<select>`, except for a script. It's so for the rest of the page after:
+  - SVG or MathML that is badly nested or over 512 deep, or that has a `<font>`, an element in an
+    `<annotation-xml>`, or HTML other than plain text markup, links and simple controls;
+  - a `<frameset>`, a `<col>` that may begin a `<template>`, or SVG, MathML or a `<template>` in a
+    `<select>`.
 - In the address of a `<script>`, `<base>`, `<embed>` or `<object>`, a value has to follow a `?`.
 - A template may write any scheme itself, but no value can be in a `javascript:`, `vbscript:` or
   `data:` link.
@@ -44,7 +58,8 @@
   leading `/` into `//`.
 - `srcset`, a `<meta>` tag's `content` and the attributes of JavaScript frameworks are escaped as
   ordinary attributes.
-- A page can't end inside a tag, a comment, a script, a style, a title or a textarea.
+- A page can't end inside a tag, a comment, a script, a style, a title or a textarea. Nothing
+  ends a `<plaintext>`, so a page can't have one.
 - A template's name can't have `.` or `..` as a part, or follow a link out of the folder.
 - `--out` can't be the data file or a template that the page uses.
 - A byte-order mark at the start of a template is dropped.
