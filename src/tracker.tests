@@ -166,3 +166,13 @@ test "a value in a path can't climb out of its folder" {
   expect link_from("/users/$/edit", ["../.."]) == "/users/..%2F../edit"
   expect link_from("$/a?up=/$", ["..", ".."]) == "../a?up=/.."
 }
+
+test "nor can it with the help of the template or another value" {
+  expect link_from("/files/$.$/edit", ["", each(".", "")]) fails :leaves_folder
+  expect link_from("/compare/$..$", ["", ""]) fails :leaves_folder
+  expect link_from("/users/.$/edit", ["."]) fails :leaves_folder
+  expect link_from("/users/%$/edit", ["2e"]) fails :leaves_folder
+  expect link_from(each("/users/\n$", "/users&#47;$", "/users\\$", "https:$"), [
+    "..",
+  ]) fails :leaves_folder
+}
