@@ -1,5 +1,6 @@
 import html
 import json
+import url
 import ./origin { Problem }
 import ./sites { outcome_of, page_of }
 
@@ -116,4 +117,64 @@ test "no link of four parts, each from the data or the template, runs any data" 
       }
     }
   }
+}
+
+// A run of a link, and whether it comes from the data.
+type Scrap = (Str, Bool)
+
+// Calls `check` with every link that has `start`, and then up to `size` of the scraps.
+fn for_each_link(start: [Scrap], scraps: [Scrap], size: Int, check: fn([Scrap])) {
+  check(start)
+  if size == 0 { return }
+  for scrap in scraps { for_each_link(start + [scrap], scraps, size - 1, check) }
+}
+
+fn template_of(link: [Scrap]) -> Text {
+  parts = link.map(((text, is_data)) => if is_data { "\{\{ '{text}' }}" } else { copy text })
+  "<a href=\"{parts.join("")}\">"
+}
+
+// Returns the first few links that are rendered though they're harmful, or refused though they
+// aren't.
+fn misjudged(
+  start: [Scrap],
+  scraps: [Scrap],
+  message: Str,
+  is_harmful: fn([Scrap]) -> Bool,
+) -> List<Text> {
+  var templates = List<Text>()
+  for_each_link(start, scraps, 4, link => {
+    outcome = shown(template_of(link), "")
+    is_right = if is_harmful(link) { outcome.contains(message) } else { outcome.starts_with("<a") }
+    if not is_right and templates.size < 5 { templates.push(template_of(link)) }
+  })
+
+  templates
+}
+
+// What a browser makes of a link, up to its query. None of these tests' values needs an escape.
+fn address(link: [Scrap]) -> Text {
+  text = html.unescape_attribute(link.map(scrap => scrap.0).join(""))
+  copy text.trim().replace("\n", "").replace("\\", "/").cut('?').0.cut('#').0
+}
+
+// The same link, with an ordinary name for each value that doesn't begin it.
+fn with_plain_values(link: [Scrap]) -> List<Scrap> {
+  List.filled_by(link.size, i => if i > 0 and link[i].1 { ("x", true) } else { link[i] })
+}
+
+// Counts the names in the path that the library takes for a move between folders.
+fn move_count(link: [Scrap]) -> Int {
+  address(link).split('/').list().count(name => url.remove_dot_segments("/{name}") != "/{name}")
+}
+
+test "a link is refused just when a value in its path would move it to another folder" {
+  set_time_limit(120s)
+  start: Scrap = each(("/a", false), ("../", false), ("..", true), ("/it/", true))
+  markup =
+    ["/", "\\", "&#47;", ".", "%", "%2E", "a", "\n", " ", "?", "#"].map(text => (text, false))
+  values = ["", ".", "..", "2e"].map(text => (text, true))
+  expect misjudged([start], markup + values, "another folder", link => {
+    move_count(link) != move_count(with_plain_values(link))
+  }) == []
 }
