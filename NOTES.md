@@ -54,8 +54,9 @@
 - In the address of a `<script>`, `<base>`, `<embed>` or `<object>`, a value has to follow a `?`.
 - A template may write any scheme itself, but no value can be in a `javascript:`, `vbscript:` or
   `data:` link.
-- After a `/` in a link's path, a value can't be `.` or `..`, and an empty value can't turn a
-  leading `/` into `//`.
+- A value that is part of a link can't be in a `.` or `..` of its path, even by being empty, as in
+  `/{{ name }}.{{ type }}/`. A value that begins a link may hold them.
+- An empty value can't turn a leading `/` into `//`.
 - `srcset`, a `<meta>` tag's `content` and the attributes of JavaScript frameworks are escaped as
   ordinary attributes.
 - A page can't end inside a tag, a comment, a script, a style, a title or a textarea. Nothing

@@ -1,9 +1,11 @@
 // Judges a whole link once its attribute has ended. Judging each value alone would miss a scheme
 // that is put together from several, or from a value and the template's text after it.
 import html
+import ./escape { Place }
 import ./refusal { Refusal }
 
 const scheme_bytes = ascii_set_where(c => c is 'a'..='z' | 'A'..='Z' | '0'..='9' | '+' | '-' | '.')
+const slashes = ascii_set("/\\")  // A browser reads a backslash as a slash.
 
 // Whether a browser takes this attribute's value for an address, and not for code to run or show.
 pub spec fn is_harmless(written: [u8]) -> Bool {
@@ -42,28 +44,83 @@ pub fn check_link(written: [u8], fixed_size: Size) fails Refusal {
   if fixed == "/" and link.starts_with("//") { fail Refusal.leaves_site(link) }
 }
 
-// Whether a value that follows `before` in a link would move to another folder. No escape helps,
-// since a browser reads `%2E` as a dot.
-pub fn leaves_folder(before: [u8], value: [u8]) -> Bool {
-  if value is not ['.'] | ['.', '.'] or not before.ends_with("/") { return false }
-  link = as_browser_reads(before)
-  not link.has('?') and not link.has('#')
+// Where a value ends in its attribute, and how it was escaped.
+pub data LinkValue { end: Size, place: Place }
+
+// Fails if the values lead a link away from where the template points it. No escape helps, since a
+// value can do that by being empty, and a browser reads `%2E` as a dot.
+pub fn check_destination(written: [u8], values: [LinkValue]) fails Refusal {
+  link = Address.new(written, values)
+  if link.leaves_folder() { fail Refusal.leaves_folder }
 }
+
+// A link as a browser reads it, and where each value ends in that.
+type Address { text: Text, values: List<LinkValue> }
+
+// No value follows an unfinished character reference, so the runs between them decode separately.
+fn Address.new(written: [u8], values: [LinkValue]) -> Address {
+  var address = Address { text: "", values: [] }, start = 0
+  for value in values {
+    add_as_browser_reads(edit address.text, written[start..value.end])
+    address.values.push(LinkValue { ..value, end: address.text.size })
+    start = value.end
+  }
+
+  add_as_browser_reads(edit address.text, written[start..])
+
+  // A browser also ignores spaces and control characters after a link.
+  size = if address.text.bytes.find_last_where(byte => byte > ' ') is some(last) {
+    last + 1
+  } else {
+    0
+  }
+
+  address.text.truncate(size)
+  for edit value in address.values { value.end = min(value.end, size) }
+  address
+}
+
+// Where the host or the path begins. In `https:..`, a browser may read the rest as a relative link.
+fn Address.start(self) -> Size {
+  if scheme_of(@text) is some(scheme) and scheme is "http" | "https" { scheme.size + 1 } else { 0 }
+}
+
+// Whether a `.` or `..` in the path holds a value that should be only a part of the link.
+fn Address.leaves_folder(self) -> Bool {
+  part_ends = Set.of(@values.filter(value => value.place is :link_part).map(value => value.end))
+  var start = @start()
+  for name in @text[start..].cut('?').0.cut('#').0.split_in(slashes) {
+    if is_dots(name) {
+      for at in start..=start + name.size {
+        if part_ends.has(at) { return true }
+      }
+    }
+
+    start += name.size + 1
+  }
+
+  false
+}
+
+fn is_dots(name: Str) -> Bool { name.lower_ascii().replace("%2e", ".") is "." | ".." }
 
 fn data_may_choose(scheme: Str) -> Bool { scheme is "http" | "https" | "mailto" | "tel" }
 
 // Whether the rest of such a link is a script or a document, which no escape makes safe.
 fn is_code(scheme: Str) -> Bool { scheme is "javascript" | "vbscript" | "data" }
 
-// A browser ignores spaces and control characters before a link, and tabs and line breaks in it.
 fn as_browser_reads(written: [u8]) -> Text {
   var link = ""
+  add_as_browser_reads(edit link, written)
+  link
+}
+
+// A browser ignores spaces and control characters before a link, and tabs and line breaks in it.
+fn add_as_browser_reads(edit link: Text, written: [u8]) {
   for char in html.unescape_attribute(written.utf8_lossy()).chars {
     is_ignored = char is '\t' | '\n' | '\r' or (link.is_empty() and char <= ' ')
     if not is_ignored { link.push_char(char) }
   }
-
-  link
 }
 
 fn scheme_of(link: Str) -> Text? {

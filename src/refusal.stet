@@ -26,6 +26,7 @@ pub fn Refusal.message(self) -> Text {
     :chooses_script(tag) => "a value can't choose the address in <{tag}>, so it has to follow a `?`"
     :unsafe_scheme(scheme) => "a value can't make, or be part of, a link that begins with {scheme}:"
     :leaves_site(link) => "an empty value makes this link lead to another site: {link}"
-    :leaves_folder => "a value in a link's path can't be . or .., which would name another folder"
+    :leaves_folder =>
+      "a value in a link's path can't make a . or .., which would name another folder"
   }
 }

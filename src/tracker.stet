@@ -7,7 +7,7 @@ part checked_links
 
 import ./doubt { Doubts }
 import ./escape { Place, escape, escaped }
-import ./links { check_link, is_harmless, leaves_folder }
+import ./links { LinkValue, check_destination, check_link, is_harmless }
 import ./nesting { Nesting, Reading, is_code_element }
 import ./refusal { Refusal }
 
@@ -46,6 +46,7 @@ pub type Tracker {
   attribute: Text = "",  // the latest attribute's name, in lower case
   is_in_reference: Bool = false,
   first_value_at: Size? = none,  // where in `recent` the first value begins, in a link
+  link_values: List<LinkValue> = [],
   nesting: Nesting = Nesting.new(),
   doubts: Doubts = Doubts.new(),
   // Every byte that has been read, and the finished links that hold values.
@@ -68,8 +69,10 @@ pub fn Tracker.read(edit self, markup: [u8]) fails Refusal {
 
     if @first_value_at is some(at) and @mode is :quoted_value(quote) and byte == quote.byte {
       check_link(@recent, at)
+      check_destination(@recent, @link_values)
       @links = proof_only(@links + [Link { start: @link_start(), end: @history.size }])
       @first_value_at = none
+      @link_values.clear()
     }
 
     @read_byte(byte)
@@ -95,12 +98,12 @@ pub fn Tracker.read_value(edit self, value: [u8]) -> (Place, List<u8>) fails Ref
   }
 
   place = @place()
-  if place is :link_part and leaves_folder(@recent, value) { fail Refusal.leaves_folder }
-  if place is :whole_link | :link_part and @first_value_at is none {
-    @first_value_at = @recent.size
+  bytes = escape(place, value)
+  if place is :whole_link | :link_part {
+    if @first_value_at is none { @first_value_at = @recent.size }
+    @link_values.push(LinkValue { end: @recent.size + bytes.size, place })
   }
 
-  bytes = escape(place, value)
   for byte in bytes { @read_byte(byte) }
   (place, bytes)
 }

@@ -35,6 +35,11 @@ echo '<a href="{% for row in rows %}/{{ row }}{% endfor %}">' > site/wide
 run explain site wide --data rows.json > out
 expect_equal "$(grep -c 'part of a link' out)" 200000
 
+# A link whose query has many values that would be refused in its path.
+{ printf '{"rows": ['; repeat 399999 '".",'; printf '"."]}'; } > dots.json
+echo '<a href="?{% for row in rows %}/{{ row }}{% endfor %}">' > site/dots
+expect_equal "$(run render site dots --data dots.json | tr -d ./)" '<a href="?">'
+
 # SVG whose elements are never closed, and many a <noscript> after it.
 echo '<svg>{% for row in rows %}<g id="{{ row }}">{% endfor %}</svg>' > site/svg
 echo '{% for row in rows %}<noscript><title>{{ row }}</title></noscript>{% endfor %}' >> site/svg
