@@ -160,6 +160,13 @@ test "an empty value can't make a path into a host" {
   expect link_from("/$/$", ["", "a.test"]) fails :leaves_site("//a.test")
 }
 
+test "nor can it after a base or a scheme, or before a backslash" {
+  expect link_from("$/$/$", ["", "", "a.test"]) fails :leaves_site("//a.test")
+  expect link_from("$/$", ["/", "a.test"]) fails :leaves_site("//a.test")
+  expect link_from("https://$/$", ["", "a.test"]) fails :leaves_site("https:///a.test")
+  expect link_from("/$\\$", ["", "a.test"]) fails :leaves_site("/\\a.test")
+}
+
 test "a value in a path can't climb out of its folder" {
   expect link_from("/users/$/edit", [each(".", "..")]) fails :leaves_folder
   expect link_from("$/$/edit", ["/it's", ".."]) fails :leaves_folder
