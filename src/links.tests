@@ -178,3 +178,32 @@ test "a link is refused just when a value in its path would move it to another f
     move_count(link) != move_count(with_plain_values(link))
   }) == []
 }
+
+fn after_scheme(link: [Scrap]) -> Text { copy address(link).lower_ascii().trim_prefix("https:") }
+
+// A browser finds the host after two slashes, or any more.
+fn leads_to_end(link: [Scrap]) -> Bool {
+  rest = after_scheme(link + [("end.test", false)])
+  rest.starts_with("//") and rest.trim_chars("/").cut('/').0.ends_with("end.test")
+}
+
+// Whether what follows the link is its host, but would be in its path if one value were longer.
+fn makes_path_a_host(link: [Scrap]) -> Bool {
+  if not leads_to_end(link) { return false }
+  for index, (_, is_data) in link {
+    longer = link[..=index] + [("x", true)] + link[index + 1..]
+    if is_data and after_scheme(longer).starts_with("/") and not leads_to_end(longer) {
+      return true
+    }
+  }
+
+  false
+}
+
+test "a link is refused just when a value would make its path into a host" {
+  set_time_limit(120s)
+  starts = ["", "/", "//", "HTTPS:", "https://", "/a/", "https://a.test/"]
+  start: Scrap = (starts[each(0..starts.size)], each(false, true))
+  scraps = ["/", "\\", "&#47;", "\n"].map(text => (text, false)) + [("", true)]
+  expect misjudged([start], scraps, "another site", link => makes_path_a_host(link)) == []
+}
