@@ -56,7 +56,8 @@
   `data:` link.
 - A value that is part of a link can't be in a `.` or `..` of its path, even by being empty, as in
   `/{{ name }}.{{ type }}/`. A value that begins a link may hold them.
-- An empty value can't turn a leading `/` into `//`.
+- A value can't make part of a path into a host by leaving two slashes together at the start of a
+  link, as `/{{ a }}/b` and `https://{{ a }}/b` would if it's empty, or `{{ a }}/b` if it's `/`.
 - `srcset`, a `<meta>` tag's `content` and the attributes of JavaScript frameworks are escaped as
   ordinary attributes.
 - A page can't end inside a tag, a comment, a script, a style, a title or a textarea. Nothing

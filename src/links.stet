@@ -39,9 +39,6 @@ pub fn check_link(written: [u8], fixed_size: Size) fails Refusal {
 
     if not is_allowed { fail Refusal.unsafe_scheme(scheme) }
   }
-
-  // An empty value at the start of `/…/…` would make what follows the name of a host.
-  if fixed == "/" and link.starts_with("//") { fail Refusal.leaves_site(link) }
 }
 
 // Where a value ends in its attribute, and how it was escaped.
@@ -51,6 +48,7 @@ pub data LinkValue { end: Size, place: Place }
 // value can do that by being empty, and a browser reads `%2E` as a dot.
 pub fn check_destination(written: [u8], values: [LinkValue]) fails Refusal {
   link = Address.new(written, values)
+  if link.leaves_site() { fail Refusal.leaves_site(link.text) }
   if link.leaves_folder() { fail Refusal.leaves_folder }
 }
 
@@ -83,6 +81,14 @@ fn Address.new(written: [u8], values: [LinkValue]) -> Address {
 // Where the host or the path begins. In `https:..`, a browser may read the rest as a relative link.
 fn Address.start(self) -> Size {
   if scheme_of(@text) is some(scheme) and scheme is "http" | "https" { scheme.size + 1 } else { 0 }
+}
+
+// Whether a value ends between two of the slashes that begin the link. What follows them is then a
+// host, though the template wrote it as a path.
+fn Address.leaves_site(self) -> Bool {
+  start = @start()
+  end = @text.skip(start, slashes)
+  @values.any(value => start < value.end < end)
 }
 
 // Whether a `.` or `..` in the path holds a value that should be only a part of the link.

@@ -25,7 +25,8 @@ pub fn Refusal.message(self) -> Text {
       "a value can't follow the markup in {part}, which a browser may read as either text or tags"
     :chooses_script(tag) => "a value can't choose the address in <{tag}>, so it has to follow a `?`"
     :unsafe_scheme(scheme) => "a value can't make, or be part of, a link that begins with {scheme}:"
-    :leaves_site(link) => "an empty value makes this link lead to another site: {link}"
+    :leaves_site(link) =>
+      "a value that is empty or ends in / makes this link lead to another site: {link}"
     :leaves_folder =>
       "a value in a link's path can't make a . or .., which would name another folder"
   }
