@@ -86,6 +86,11 @@ test "a slot shows its fragment, or else its own content" {
   expect composed(card, "") == "empty."
 }
 
+test "a fragment can be just a no-break space" {
+  cell = `<td>{% slot %}empty{% endslot %}</td>`
+  expect composed("\{% component 'outer' %}\u{a0}\{% endcomponent %}", cell) == "<td>\u{a0}</td>"
+}
+
 test "a fragment sees its author's variables, and a component sees its arguments" {
   page = `{% for n in xs %}{% component "outer" x="arg" ys=xs %}({{ x ~ n ~ loop.index ~ (ys or "") }}){% endcomponent %}{% endfor %}`
   outer = `{{ x ~ (n or xs or "") }}{% for n in ys %}{% slot %}{% endslot %}{% endfor %}`
