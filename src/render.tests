@@ -91,6 +91,19 @@ test "a fragment can be just a no-break space" {
   expect composed("\{% component 'outer' %}\u{a0}\{% endcomponent %}", cell) == "<td>\u{a0}</td>"
 }
 
+test "any character fills a slot, except the whitespace that lays out a template" {
+  var dropped = ""
+  for code in 0..=0xffff {
+    char = Char.of(u32(code)) else continue
+    if char == '{' { continue }  // It would begin a tag with the brace after it.
+    page =
+      composed("\{% component 'outer' %}{char}\{% endcomponent %}", `({% slot %}{% endslot %})`)
+    if page != "({char})" { dropped.push_char(char) }
+  }
+
+  expect dropped == "\t\n\r "
+}
+
 test "a fragment sees its author's variables, and a component sees its arguments" {
   page = `{% for n in xs %}{% component "outer" x="arg" ys=xs %}({{ x ~ n ~ loop.index ~ (ys or "") }}){% endcomponent %}{% endfor %}`
   outer = `{{ x ~ (n or xs or "") }}{% for n in ys %}{% slot %}{% endslot %}{% endfor %}`
