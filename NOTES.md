@@ -33,7 +33,8 @@
 - Every version of a block sees the variables of the place where the layout shows it.
 - A component can extend a layout and use itself. Its blocks are separate from the page's.
 - Blocks, `parent` and slots inside a fragment belong to the fragment's author.
-- A `component` tag that holds only whitespace outside its fills leaves the default slot unfilled.
+- A `component` tag that holds only spaces, tabs and line breaks outside its fills leaves the default
+  slot unfilled. Anything else fills it, even a no-break space.
 - Missing, null, false, 0, and empty text, lists and objects count as false. Missing equals null.
 - Only text, numbers, true and false can be printed, and only a list can be looped over.
 - A number is printed as it was written, and compared by its value.

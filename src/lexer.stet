@@ -62,7 +62,7 @@ type Lexer {
 }
 
 const spaces = ascii_set(" \t")
-const whitespace = ascii_set(" \t\r\n")
+pub const whitespace = ascii_set(" \t\r\n")
 
 fn Lexer.read_all(edit self) fails ParseError {
   while not @input.is_at_end() {

@@ -1,6 +1,6 @@
 // A parsed template: its tokens, nested into a tree.
 import ./expression { Expression }
-import ./lexer { Arguments, Kind, Token, default_slot, tokenize }
+import ./lexer { Arguments, Kind, Token, default_slot, tokenize, whitespace }
 import ./origin { Problem, Source }
 
 pub data Node { source: Source, action: Action }
@@ -59,6 +59,11 @@ pub fn Template.references(self) -> List<Reference> {
 }
 
 fn Node.is_blank(self) -> Bool { @action is :text(text) and text.is_blank() }
+
+// Other blank characters, such as a no-break space, are content that a page has to show.
+fn Node.is_whitespace(self) -> Bool {
+  @action is :text(text) and text.bytes.all(byte => whitespace.has(byte))
+}
 
 type Parser {
   reversed_tokens: List<Token>,
@@ -145,7 +150,7 @@ fn Parser.call(edit self, take component: Reference, take arguments: Arguments) 
   }
 
   @end(component.source, "component")
-  if loose.first_where(node => not node.is_blank()) is some(first) {
+  if loose.first_where(node => not node.is_whitespace()) is some(first) {
     add_fragment(edit fragments, default_slot, Fragment { source: first.source, body: loose })
   }
 
