@@ -15,6 +15,17 @@
 - **Does "exactly what I gave" in rule 2 cover the characters that HTML itself drops?** Today they're
   written as they are. A browser then reads CR as a line feed, drops or replaces NUL, and drops a
   line break that comes first in a `<pre>` or a `<textarea>`.
+- **Are `srcset` and the address in `<meta http-equiv="refresh">` links?** Today they're ordinary
+  attributes. So a space or a comma in `srcset="/img/{{ name }} 2x"` breaks the picture or adds one
+  from another site, and `content="0;url={{ to }}"` takes any scheme, even `javascript:`, which is
+  left to the browser to refuse. Treating them as links would stop a whole list in one value.
+- **Should a value be refused in the attributes that a framework runs,** such as `x-data` or
+  `hx-on:click`? Today it isn't, so data can add code there on a page that loads the framework. A
+  browser doesn't run them itself, and no list of them would be complete.
+- **May data choose a host or a stylesheet?** Today it may. In `https://a.test{{ path }}`, the value
+  `.b.test` leads to another site, and `/about` gives a broken link. A value can also be the whole
+  address of a `<link>` or an `<iframe>`. Refusing those would also stop
+  `https://{{ shop }}.a.test/` and a theme that the data picks.
 
 ## Rules that must always hold
 1. My data can never open a tag, close one, or get out of the attribute that I put it in.
@@ -59,8 +70,6 @@
   `/{{ name }}.{{ type }}/`. A value that begins a link may hold them.
 - A value can't make part of a path into a host by leaving two slashes together at the start of a
   link, as `/{{ a }}/b` and `https://{{ a }}/b` would if it's empty, or `{{ a }}/b` if it's `/`.
-- `srcset`, a `<meta>` tag's `content` and the attributes of JavaScript frameworks are escaped as
-  ordinary attributes.
 - A page can't end inside a tag, a comment, a script, a style, a title or a textarea. Nothing
   ends a `<plaintext>`, so a page can't have one.
 - A template's name can't have `.` or `..` as a part, or follow a link out of the folder.
