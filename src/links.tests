@@ -58,6 +58,11 @@ test "data can't go in an attribute that is code, or that sets another" {
     == "page:1: a value can't go in the {place.cut(' ').1 else ""} attribute, which holds code"
 }
 
+test "data can't run as a framework's code" {
+  expect shown(`<div x-data="{n: '{{ x }}'}"></div>`, "'+alert(1)+'")
+    == "page:1: a value can't go in the x-data attribute, which holds code"
+}
+
 test "data can't go in an element where escapes don't work" {
   name = one_of("script,style,iframe,noembed,noframes,plaintext,xmp")
   opening = each("", "<svg>", "<math><mi>", "<select>")
