@@ -63,6 +63,15 @@ test "data can't run as a framework's code" {
     == "page:1: a value can't go in the x-data attribute, which holds code"
 }
 
+test "an attribute is a framework's just when its name begins as one does" {
+  name = one_of("x-init,X-On:click,v-if,V-,hx-on,hx-on::load,DATA-HX-ON-click,@click.once,:href,:")
+  expect shown("<p {name}='\{\{ x }}'>", each("", "a"))
+    == "page:1: a value can't go in the {name.lower_ascii()} attribute, which holds code"
+
+  other = one_of("x,value,data-x-name,data-v-id,hx-get,data-hx-get,xml:lang,a@b,ng-click")
+  expect shown("<p {name}='f()' {other}='\{\{ x }}'>", "'") == "<p {name}='f()' {other}='&#39;'>"
+}
+
 test "data can't go in an element where escapes don't work" {
   name = one_of("script,style,iframe,noembed,noframes,plaintext,xmp")
   opening = each("", "<svg>", "<math><mi>", "<select>")

@@ -304,6 +304,13 @@ pub fn Tracker.place(self) -> Place fails Refusal {
     not @attribute.starts_with("on") and @attribute is not "style" | "srcdoc"
   }
 
+  // Nor does a value go where a framework would run it.
+  claim if succeeds and @mode is :quoted_value(_) {
+    every prefix in ["x-", "v-", "hx-on", "data-hx-on", "@", ":"] {
+      not @attribute.starts_with(prefix)
+    }
+  }
+
   // An address is never taken for an ordinary attribute, which wouldn't be checked.
   claim if succeeds
       and @mode is :quoted_value(_)
