@@ -19,9 +19,6 @@
   attributes. So a space or a comma in `srcset="/img/{{ name }} 2x"` breaks the picture or adds one
   from another site, and `content="0;url={{ to }}"` takes any scheme, even `javascript:`, which is
   left to the browser to refuse. Treating them as links would stop a whole list in one value.
-- **Should a value be refused in the attributes that a framework runs,** such as `x-data` or
-  `hx-on:click`? Today it isn't, so data can add code there on a page that loads the framework. A
-  browser doesn't run them itself, and no list of them would be complete.
 - **May data choose a host or a stylesheet?** Today it may. In `https://a.test{{ path }}`, the value
   `.b.test` leads to another site, and `/about` gives a broken link. A value can also be the whole
   address of a `<link>` or an `<iframe>`. Refusing those would also stop

@@ -363,8 +363,12 @@ type AttributeKind =
   | script_link  // a link that decides which code the page loads
   | code
 
+// These begin the names of event handlers, and of the attributes that Alpine, Vue and htmx run.
+const code_prefixes = ["on", "x-", "v-", "hx-on", "data-hx-on", "@", ":"]
+
 fn attribute_kind(tag: Str, attribute: Str) -> AttributeKind {
-  if attribute.starts_with("on") { :code } else { kind_by_name(tag, attribute) }
+  if code_prefixes.any(prefix => attribute.starts_with(prefix)) { return :code }
+  kind_by_name(tag, attribute)
 }
 
 table kind_by_name(tag: Str, attribute: Str) -> AttributeKind {
