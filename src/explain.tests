@@ -51,6 +51,12 @@ test "a line, some text or the whole page can be explained" {
   expect explain(page_of([("empty", "")], `{}`), :everything) == ""
 }
 
+test "the line feed that is written before a value is traced to that value" {
+  page = page_of([("page", "<pre>\n\{\{- p }}</pre>")], `{"p": "\nx"}`)
+  expect explain(page, :character(1, 6))
+    == "1:6 \"\\n\\nx\"\n  from page:2, a value escaped as text\n"
+}
+
 test explained {
   :line(0)          => "the page has no line 0"
   :line(4)          => "the page has no line 4"

@@ -1,4 +1,5 @@
 import ./origin { Source }
+import ./sites { outcome_of }
 
 fn on_line(line: Int) -> Origin { Origin { source: Source { template: Frozen.of("a"), line } } }
 
@@ -40,4 +41,21 @@ test "a page can't end in a link that hasn't been checked" {
     message: "the page ends inside the href attribute of <a>",
     ..,
   }
+}
+
+test "a line break that begins a <pre> or a <textarea> gets another for the browser to drop" {
+  template = """
+    <textarea name="a">\{\{ p }}</textarea>
+    <PRE>\{\{ empty }}\{\{ q }}\{\{ p }}</PRE>
+    <pre>\n\{\{ p }}</pre>
+    <pre><code>\{\{ p }}</code></pre>
+    <p>\{\{ p }}</p>
+    """
+  expect outcome_of([("page", template)], `{"p": "\nx", "q": "\r\ny", "empty": ""}`) == """
+    <textarea name="a">\n\nx</textarea>
+    <PRE>\n\r\ny\nx</PRE>
+    <pre>\n\nx</pre>
+    <pre><code>\nx</code></pre>
+    <p>\nx</p>
+    """
 }
