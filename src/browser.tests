@@ -19,10 +19,18 @@ pub const browsers = [
 pub type Kind = text | quoted_attribute(Text) | unseen
 pub data Region { start: Size, end: Size, kind: Kind }
 
-pub fn Browser.regions(self, page: Str) -> List<Region> {
+pub fn Browser.regions(self, page: Str) -> List<Region> { @parse(page).regions }
+
+// The text that a reader gets from a part of the page.
+pub fn Browser.text_of(self, page: Str, start: Size, end: Size) -> Text {
+  text = html.unescape(page[start..end].replace("\r\n", "\n").replace("\r", "\n"))
+  if @parse(page).first_lines.has(start) { copy text.trim_prefix("\n") } else { text }
+}
+
+fn Browser.parse(self, page: Str) -> Parser {
   var parser = Parser { browser: self, page }, at: Size = 0
   while at < page.size { at = parser.read_token(at) }
-  take parser.regions
+  parser
 }
 
 type Namespace = html | svg | mathml
@@ -34,6 +42,7 @@ type Parser {
   stack: List<Element> = [],
   is_in_frameset: Bool = false,
   regions: List<Region> = [],
+  first_lines: List<Size> = [],  // where a line break would be dropped
 }
 
 // Returns where the token ends.
@@ -61,7 +70,9 @@ fn Parser.read_token(edit self, at: Size) -> Size {
     }
     :start_tag => {
       (tag, end) = @read_tag(at + 1) else return @page.size
-      if @start_tag(tag) { @read_contents(tag.name, end) } else { end }
+      if not @start_tag(tag) { return end }
+      if tag.name is "pre" | "textarea" | "listing" { @first_lines.push(end) }
+      @read_contents(tag.name, end)
     }
   }
 }

@@ -117,3 +117,37 @@ test "the same holds after any three settings" {
     }
   }
 }
+
+// What each browser shows of a value that follows the markup. It's empty if the value is refused.
+fn readings(markup: Str, value: Str) -> List<Text> {
+  page = page_with_values([markup, ""], ["", value])
+  piece = page.pieces.first_where(piece => piece.content is :value(_)) else return []
+  browsers.map(browser => browser.text_of(page.bytes.utf8_lossy(), piece.start, piece.end))
+}
+
+test "a reader gets just the line breaks that begin a value" {
+  opening = each("", "<svg>", "<svg><desc>", "<math>", "<math><mi>", "<title>", "<textarea>")
+  for name in ["pre", "TextArea", "listing", "/pre", "title", "p", "prefix"] {
+    for end in [">", "/>", " a=b>", " a='>'>", ">\n", ">a", ">< ", "><!---->", "><b>"] {
+      for (value, shown) in [("\n\na", "\n\na"), ("\r\na", "\na"), ("\r", "\n"), ("a\n", "a\n")] {
+        expect readings("{opening}<{name}{end}", value) == browsers.map(_ => copy shown)
+      }
+    }
+  }
+}
+
+test "no browser drops a value's first line, however badly the page is nested" {
+  var reading_count = 0
+  for first in settings {
+    for second in settings {
+      for tag in ["<pre>", "<textarea>", "<listing>"] {
+        for text in readings("{first}{second}{tag}", "\na") {
+          expect text.ends_with("\na")
+          reading_count += 1
+        }
+      }
+    }
+  }
+
+  expect reading_count >= 10_000  // Refusing everything won't do.
+}
