@@ -12,9 +12,6 @@
   is no "raw" or "safe" switch.
 - **What happens where browsers may disagree about the markup?** No value may follow it, anywhere in
   the page. That refuses a few pages which would have been harmless. The cases are listed below.
-- **Does "exactly what I gave" in rule 2 cover the characters that HTML itself drops?** Today they're
-  written as they are. A browser then reads CR as a line feed, drops or replaces NUL, and drops a
-  line break that comes first in a `<pre>` or a `<textarea>`.
 - **Are `srcset` and the address in `<meta http-equiv="refresh">` links?** Today they're ordinary
   attributes. So a space or a comma in `srcset="/img/{{ name }} 2x"` breaks the picture or adds one
   from another site, and `content="0;url={{ to }}"` takes any scheme, even `javascript:`, which is
@@ -26,12 +23,14 @@
 
 ## Rules that must always hold
 1. My data can never open a tag, close one, or get out of the attribute that I put it in.
-2. My data is escaped once, for the place where it lands, so a reader sees exactly what I gave.
+2. My data is escaped once, for the place where it lands, so a reader sees exactly what I gave,
+   apart from CR and NUL, which are written as they are.
 3. My data can never turn a link into a script.
 4. The most specific override of a block wins, and `{% parent %}` goes up exactly one level.
 5. A fragment that I pass to a component sees my variables, and never the component's.
 6. Every part of the page is traced to the template line that produced it.
 7. If anything is wrong, no page is written, and the one that I had is left as it was.
+8. A line break that begins my data reaches the reader.
 
 ## Other rules that a user would notice
 - Every template that is named is read and checked, even in a branch that isn't taken.
@@ -60,6 +59,7 @@
     `<annotation-xml>`, or HTML other than plain text markup, links and simple controls;
   - a `<frameset>`, a `<col>` that may begin a `<template>`, or SVG, MathML or a `<template>` in a
     `<select>`.
+- In those places, a `<pre>`, `<textarea>` or `<listing>` gets the extra line feed as if it were HTML.
 - In the address of a `<script>`, `<base>`, `<embed>` or `<object>`, a value has to follow a `?`.
 - A template may write any scheme itself, but no value can be in a `javascript:`, `vbscript:` or
   `data:` link.

@@ -2,6 +2,7 @@
 
 pub table Place | description: Str {
   text          | "text"
+  first_text    | "text"  // directly after a start tag such as <pre>
   attribute     | "an attribute"
   whole_link    | "a link"
   link_part     | "part of a link"
@@ -25,7 +26,7 @@ fn is_link_punctuation(byte: u8) -> Bool {
 
 fn needs_percent(place: Place, byte: u8) -> Bool {
   match place {
-    :text | :attribute => false
+    :text | :first_text | :attribute => false
     :whole_link => not is_unreserved(byte) and not is_link_punctuation(byte)
     :link_part => not is_unreserved(byte)
   }
@@ -65,7 +66,9 @@ pub fn escape(place: Place, value: [u8]) -> List<u8> {
     every byte in result { byte is not ':' | '/' | '\\' | '?' | '#' | '&' | '=' | '@' }
   }
 
+  // A browser drops one line break there, so it's given one of its own to drop.
   var out = List<u8>()
+  if place is :first_text and value is ['\n' | '\r', ..] { out.push('\n') }
   for byte in value { add_byte(edit out, place, byte) }
 
   out
@@ -87,12 +90,20 @@ spec fn spelling(place: Place, byte: u8) -> [u8] {
 pub spec fn escaped(place: Place, value: [u8]) -> [u8] {
   claim result.is_empty() == value.is_empty()
   claim every byte in result { not is_markup(byte) }
+
+  if place is :first_text and value is ['\n' | '\r', ..] { return ['\n'] + spelled(place, value) }
+  spelled(place, value)
+}
+
+spec fn spelled(place: Place, value: [u8]) -> [u8] {
+  claim result.is_empty() == value.is_empty()
+  claim every byte in result { not is_markup(byte) }
   claim if place is :link_part {
     every byte in result { byte is not ':' | '/' | '\\' | '?' | '#' | '&' | '=' | '@' }
   }
 
   last = value.last() else return []
-  escaped(place, value[..value.size - 1]) + spelling(place, last)
+  spelled(place, value[..value.size - 1]) + spelling(place, last)
 }
 
 // What a browser reads from text or an attribute, for the references that `escape` writes.
@@ -106,6 +117,15 @@ spec fn without_references(page: [u8]) -> [u8] {
     ['&', '#', '3', '9', ';', ..] => ['\''] + without_references(page[5..])
     ['&', '#', '2', '7', ';', ..] => [0x1b] + without_references(page[5..])
     [first, ..] => [first] + without_references(page[1..])
+  }
+}
+
+// What a browser keeps of the text that directly follows a start tag such as <pre>.
+spec fn without_first_line_break(page: [u8]) -> [u8] {
+  match page {
+    ['\r', '\n', ..] => page[2..]
+    ['\r' | '\n', ..] => page[1..]
+    else => page
   }
 }
 
@@ -130,17 +150,19 @@ spec fn hex_value(digit: u8) -> u8? {
 // A value is escaped exactly once: decoding it once gives the value back.
 pub proof fn reads_back(value: [u8]) {
   claim without_references(escaped(:text, value)) == value
+  claim without_references(without_first_line_break(escaped(:first_text, value))) == value
   claim without_references(escaped(:attribute, value)) == value
   claim without_percents(escaped(:link_part, value)) == value
 
   references_read_back(:text, value, [])
+  references_read_back(:first_text, value, [])
   references_read_back(:attribute, value, [])
   percents_read_back(value, [])
 }
 
 proof fn references_read_back(place: Place, value: [u8], rest: [u8]) {
-  require place is :text | :attribute
-  claim without_references(escaped(place, value) + rest) == value + without_references(rest)
+  require place is :text | :first_text | :attribute
+  claim without_references(spelled(place, value) + rest) == value + without_references(rest)
 
   if value.last() is some(last) {
     references_read_back(place, value[..value.size - 1], spelling(place, last) + rest)

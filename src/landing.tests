@@ -61,7 +61,7 @@ fn page_with_values(scraps: [Str], values: [Str]) -> Page {
 
 table suits(place: Place, kind: Kind) -> Bool {
   _                         | :unseen                    => true
-  :text                     | :text                      => true
+  :text or :first_text      | :text                      => true
   :attribute                | :quoted_attribute("title") => true
   :whole_link or :link_part | :quoted_attribute("href")  => true
   _                         | _                          => false
@@ -129,8 +129,12 @@ test "a reader gets just the line breaks that begin a value" {
   opening = each("", "<svg>", "<svg><desc>", "<math>", "<math><mi>", "<title>", "<textarea>")
   for name in ["pre", "TextArea", "listing", "/pre", "title", "p", "prefix"] {
     for end in [">", "/>", " a=b>", " a='>'>", ">\n", ">a", ">< ", "><!---->", "><b>"] {
+      markup = "{opening}<{name}{end}"
+      is_disputed =
+        opening is "<svg><desc>" | "<math><mi>" and name == "title" and end is "><!---->" | "><b>"
       for (value, shown) in [("\n\na", "\n\na"), ("\r\na", "\na"), ("\r", "\n"), ("a\n", "a\n")] {
-        expect readings("{opening}<{name}{end}", value) == browsers.map(_ => copy shown)
+        expect readings(markup, value)
+          == if is_disputed { [] } else { browsers.map(_ => copy shown) }
       }
     }
   }

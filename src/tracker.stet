@@ -45,7 +45,8 @@ pub type Tracker {
   is_end_tag: Bool = false,
   attribute: Text = "",  // the latest attribute's name, in lower case
   is_in_reference: Bool = false,
-  first_value_at: Size? = none,  // where in `recent` the first value begins, in a link
+  drops_line_break: Bool = false,  // whether the last byte ended a start tag such as <pre>
+  first_value_at: Size? = none,    // where in `recent` the first value begins, in a link
   link_values: List<LinkValue> = [],
   nesting: Nesting = Nesting.new(),
   doubts: Doubts = Doubts.new(),
@@ -125,6 +126,7 @@ inline fn Tracker.read_byte(edit self, byte: u8) {
     @doubts.read_byte(@previous, byte)
   }
 
+  @drops_line_break = false
   next = if byte == '>' and @is_in_tag() { @finish_tag() } else { @mode_after(byte) }
 
   // Where `<![CDATA[` may be a comment instead, that ends at the first `>`.
@@ -181,6 +183,7 @@ fn Tracker.finish_tag(edit self) -> Mode {
 
   reading = @nesting.start(@tag, @is_self_closing())
   if @tag == "noscript" and reading is not :foreign { @doubts.begin_noscript() }
+  @drops_line_break = @tag is "pre" | "textarea" | "listing" and reading is not :foreign
   mode = mode_inside(@tag, reading)
   if reading is :unknown and mode is not :text { @doubts.begin_text("<{@tag}>") }
   mode
@@ -319,7 +322,7 @@ pub fn Tracker.place(self) -> Place fails Refusal {
   }
 
   place: Place = match @mode {
-    :text | :text_element => :text
+    :text | :text_element => if @drops_line_break { :first_text } else { :text }
     :quoted_value(_) => @place_in_attribute()
     :before_value | :unquoted_value => fail Refusal.in_unquoted_attribute(@attribute)
     :declaration | :comment | :cdata => fail Refusal.in_comment
