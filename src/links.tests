@@ -221,3 +221,21 @@ test "a link is refused just when a value would make its path into a host" {
   scraps = ["/", "\\", "&#47;", "\n"].map(text => (text, false)) + [("", true)]
   expect misjudged([start], scraps, "another site", link => makes_path_a_host(link)) == []
 }
+
+const longer_host = "a value can't lengthen a link's host or port, so write the `/` in the template"
+
+test "a path can't lengthen a host" {
+  template = each(
+    `<a href="https://a.test{{ x }}">`,
+    `<a href="{{ 'https://a.test' }}{{ x }}">`,
+    `<a href="https://a.test:80{{ x }}.html">`,
+  )
+  expect shown(template, each(".b.test", "/about")) == "page:1: {longer_host}"
+}
+
+test "data can fill in a host that the template leaves open" {
+  link = each("cdn$.a.test/", "a.$/", "$/v$", "a.test:$/", "ann$@localhost/", "[::1$.0.0.1]/")
+  template = "<a href='https://{link}'>"
+  expect shown(template.replace("$", `{{ x }}`), "2") == template.replace("$", "2")
+  expect shown(`<a href="https://a.test{{ x }}">`, "") == `<a href="https://a.test">`
+}
