@@ -239,3 +239,50 @@ test "data can fill in a host that the template leaves open" {
   expect shown(template.replace("$", `{{ x }}`), "2") == template.replace("$", "2")
   expect shown(`<a href="https://a.test{{ x }}">`, "") == `<a href="https://a.test">`
 }
+
+type Section = host | port | other
+
+// Finds where a scrap begins, by putting a marker before it.
+fn section_at(link: [Scrap], index: Size) -> Section {
+  marked = address(link[..index] + [("*", false)] + link[index..])
+  (_, some(rest)) = marked.cut_text("//") else return :other
+  (before, after) = rest.trim_chars("/").cut('/').0.cut_last('@')
+  (host, port) = (after else before).cut(':')
+  if host.has('*') { :host } else if (port else "").has('*') { :port } else { :other }
+}
+
+fn lengthens_host(link: [Scrap]) -> Bool {
+  var has_later_dot = false
+  for index, (text, is_data) in reverse link {
+    section = section_at(link, index)
+    if section is :other { continue }
+    if not is_data and address([link[index]]) == "." and section is :host { has_later_dot = true }
+    follows_name = address(link[..index]).char_list().last() is some('a'..='z' | '0'..='9' | 'é')
+    if is_data and text != "" and follows_name and not has_later_dot { return true }
+  }
+
+  false
+}
+
+test "a link is refused just when a value would lengthen its host" {
+  set_time_limit(120s)
+  start: Scrap = each(
+    ("HTTPS://a.test", false),
+    ("https://a.test", true),
+    ("\\\\a", false),
+    ("ftp:///a.", false),
+    ("/a", false),
+    ("mailto:a@b", false),
+  )
+  markup = ["1", "é", ".", "&period;", "-", ":", "@", "/a", "?", "\n"].map(text => (text, false))
+  values = ["", "b", ".b"].map(text => (text, true))
+  expect misjudged([start], markup + values, longer_host, link => lengthens_host(link)) == []
+}
+
+test "a host is found after each scheme as a browser may find it" {
+  with_host = each("https:a", "http:/a", "wss://a", "app://a", "file://a", " //a")
+  expect shown("<a href='{with_host}\{\{ x }}#.'>", "b") == "page:1: {longer_host}"
+
+  without = each("a", "tel:1", "app:a", "app:/a", "app:///a", "file:///a", "//a#a", "//a\\a")
+  expect shown("<a href='{without}\{\{ x }}'>", "b") == "<a href='{without}b'>"
+}
