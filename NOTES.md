@@ -16,10 +16,9 @@
   attributes. So a space or a comma in `srcset="/img/{{ name }} 2x"` breaks the picture or adds one
   from another site, and `content="0;url={{ to }}"` takes any scheme, even `javascript:`, which is
   left to the browser to refuse. Treating them as links would stop a whole list in one value.
-- **May data choose a host or a stylesheet?** Today it may. In `https://a.test{{ path }}`, the value
-  `.b.test` leads to another site, and `/about` gives a broken link. A value can also be the whole
-  address of a `<link>` or an `<iframe>`. Refusing those would also stop
-  `https://{{ shop }}.a.test/` and a theme that the data picks.
+- **Should rule 9 cover a host's last dot, or a mail address?** Data can still change the site
+  in `https://a.test{{ rest }}./`, since the template puts a dot later in the host, and the domain in
+  `mailto:ann@a.test{{ rest }}`, since a `mailto:` link has no host.
 
 ## Rules that must always hold
 1. My data can never open a tag, close one, or get out of the attribute that I put it in.
@@ -31,6 +30,7 @@
 6. Every part of the page is traced to the template line that produced it.
 7. If anything is wrong, no page is written, and the one that I had is left as it was.
 8. A line break that begins my data reaches the reader.
+9. My data can't lengthen a host that I finished.
 
 ## Other rules that a user would notice
 - Every template that is named is read and checked, even in a branch that isn't taken.
@@ -67,6 +67,9 @@
   `/{{ name }}.{{ type }}/`. A value that begins a link may hold them.
 - A value can't make part of a path into a host by leaving two slashes together at the start of a
   link, as `/{{ a }}/b` and `https://{{ a }}/b` would if it's empty, or `{{ a }}/b` if it's `/`.
+- In a host, any character outside ASCII counts as a letter. A user's name before `@` isn't part of
+  the host, and `https:a.test` has a host though it has no slashes.
+- Data may be the whole address of a `<link>` or an `<iframe>`.
 - A page can't end inside a tag, a comment, a script, a style, a title or a textarea. Nothing
   ends a `<plaintext>`, so a page can't have one.
 - A template's name can't have `.` or `..` as a part, or follow a link out of the folder.

@@ -6,6 +6,7 @@ import ./refusal { Refusal }
 
 const scheme_bytes = ascii_set_where(c => c is 'a'..='z' | 'A'..='Z' | '0'..='9' | '+' | '-' | '.')
 const slashes = ascii_set("/\\")  // A browser reads a backslash as a slash.
+const host_ends = ascii_set("/\\?#")
 
 // Whether a browser takes this attribute's value for an address, and not for code to run or show.
 pub spec fn is_harmless(written: [u8]) -> Bool {
@@ -41,26 +42,29 @@ pub fn check_link(written: [u8], fixed_size: Size) fails Refusal {
   }
 }
 
-// Where a value ends in its attribute, and how it was escaped.
-pub data LinkValue { end: Size, place: Place }
+// Where a value is in its attribute, and how it was escaped.
+pub data LinkValue { start: Size, end: Size, place: Place }
 
 // Fails if the values lead a link away from where the template points it. No escape helps, since a
 // value can do that by being empty, and a browser reads `%2E` as a dot.
 pub fn check_destination(written: [u8], values: [LinkValue]) fails Refusal {
   link = Address.new(written, values)
   if link.leaves_site() { fail Refusal.leaves_site(link.text) }
+  if link.lengthens_host() { fail Refusal.lengthens_host }
   if link.leaves_folder() { fail Refusal.leaves_folder }
 }
 
-// A link as a browser reads it, and where each value ends in that.
+// A link as a browser reads it, and where each value is in that.
 type Address { text: Text, values: List<LinkValue> }
 
 // No value follows an unfinished character reference, so the runs between them decode separately.
 fn Address.new(written: [u8], values: [LinkValue]) -> Address {
   var address = Address { text: "", values: [] }, start = 0
   for value in values {
-    add_as_browser_reads(edit address.text, written[start..value.end])
-    address.values.push(LinkValue { ..value, end: address.text.size })
+    add_as_browser_reads(edit address.text, written[start..value.start])
+    value_start = address.text.size
+    add_as_browser_reads(edit address.text, written[value.start..value.end])
+    address.values.push(LinkValue { ..value, start: value_start, end: address.text.size })
     start = value.end
   }
 
@@ -74,7 +78,11 @@ fn Address.new(written: [u8], values: [LinkValue]) -> Address {
   }
 
   address.text.truncate(size)
-  for edit value in address.values { value.end = min(value.end, size) }
+  for edit value in address.values {
+    value.start = min(value.start, size)
+    value.end = min(value.end, size)
+  }
+
   address
 }
 
@@ -90,6 +98,54 @@ fn Address.leaves_site(self) -> Bool {
   end = @text.skip(start, slashes)
   @values.any(value => start < value.end < end)
 }
+
+// Where a link's host is. The port, with its colon, is from `end` to `port_end`.
+data Host { start: Size, end: Size, port_end: Size }
+
+fn Address.host(self) -> Host? {
+  var start = try @after_host_slashes()
+  port_end = if @text[start..].find_in(host_ends) is some(size) { start + size } else { @text.size }
+  if @text[start..port_end].find_last('@') is some(user_size) { start += user_size + 1 }
+
+  // The colons in an IPv6 address, which is in brackets, don't begin a port.
+  bracket = start + (@text[start..port_end].find(']') else 0)
+  Host { start, end: bracket + @text[bracket..port_end].find_or_end(':'), port_end }
+}
+
+// A host follows two slashes, but after some schemes a browser takes any number, even none.
+fn Address.after_host_slashes(self) -> Size? {
+  scheme = scheme_of(@text) else ""
+  start = if scheme.is_empty() { 0 } else { scheme.size + 1 }
+  end = @text.skip(start, slashes)
+  has_host = match scheme {
+    "http" | "https" | "ftp" | "ws" | "wss" => true
+    "" => end >= 2
+    else => end == start + 2
+  }
+
+  if has_host { end } else { none }
+}
+
+// Whether a value continues a name or a number in the host or the port, after the last dot that
+// the template put in the host.
+fn Address.lengthens_host(self) -> Bool {
+  host = @host() else return false
+  var markup_end = host.end
+  for value in reverse @values {
+    if value.start <= host.start { break }
+    if value.end < markup_end and @text[value.end..markup_end].has('.') { break }
+    if value.start < min(value.end, host.port_end) and is_in_name(@text[value.start - 1]) {
+      return true
+    }
+
+    markup_end = min(markup_end, value.start)
+  }
+
+  false
+}
+
+// A host can be in any alphabet, so all that isn't ASCII counts as a letter.
+fn is_in_name(byte: u8) -> Bool { byte.is_letter() or byte.is_digit() or byte >= 0x80 }
 
 // Whether a `.` or `..` in the path holds a value that should be only a part of the link.
 fn Address.leaves_folder(self) -> Bool {

@@ -11,6 +11,7 @@ pub type Refusal =
   | chooses_script(Text)
   | unsafe_scheme(Text)
   | leaves_site(Text)
+  | lengthens_host
   | leaves_folder
 
 pub fn Refusal.message(self) -> Text {
@@ -27,6 +28,8 @@ pub fn Refusal.message(self) -> Text {
     :unsafe_scheme(scheme) => "a value can't make, or be part of, a link that begins with {scheme}:"
     :leaves_site(link) =>
       "a value that is empty or ends in / makes this link lead to another site: {link}"
+    :lengthens_host =>
+      "a value can't lengthen a link's host or port, so write the `/` in the template"
     :leaves_folder =>
       "a value in a link's path can't make a . or .., which would name another folder"
   }

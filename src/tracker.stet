@@ -102,7 +102,7 @@ pub fn Tracker.read_value(edit self, value: [u8]) -> (Place, List<u8>) fails Ref
   bytes = escape(place, value)
   if place is :whole_link | :link_part {
     if @first_value_at is none { @first_value_at = @recent.size }
-    @link_values.push(LinkValue { end: @recent.size + bytes.size, place })
+    @link_values.push(LinkValue { start: @recent.size, end: @recent.size + bytes.size, place })
   }
 
   for byte in bytes { @read_byte(byte) }
