@@ -2,6 +2,7 @@ import html
 import json
 import url
 import ./origin { Problem }
+import ./scraps { Scrap, for_each_link }
 import ./sites { outcome_of, page_of }
 
 fn shown(template: Str, value: Str) -> Text {
@@ -131,16 +132,6 @@ test "no link of four parts, each from the data or the template, runs any data" 
       }
     }
   }
-}
-
-// A run of a link, and whether it comes from the data.
-type Scrap = (Str, Bool)
-
-// Calls `check` with every link that has `start`, and then up to `size` of the scraps.
-fn for_each_link(start: [Scrap], scraps: [Scrap], size: Int, check: fn([Scrap])) {
-  check(start)
-  if size == 0 { return }
-  for scrap in scraps { for_each_link(start + [scrap], scraps, size - 1, check) }
 }
 
 fn template_of(link: [Scrap]) -> Text {

@@ -1,5 +1,6 @@
 // Each address in a srcset is a link of its own.
 import json
+import ./scraps { Scrap, attribute_from, for_each_link, pattern_of, source_of }
 import ./sites { outcome_of }
 
 fn shown(template: Str, value: Str) -> Text {
@@ -43,4 +44,62 @@ test "a loop makes a list of pictures" {
 
 test "a list is refused at the value's own line" {
   expect shown("<img\nsrcset='\{\{ x }}\n'>", "a,\tb") == "page:2: {list}"
+}
+
+data Picture { address: Text, size: Text }
+
+const spaces = ascii_set(" \t\n\r\u{c}")
+const separators = ascii_set(", \t\n\r\u{c}")
+
+// Divides a srcset as the HTML standard does.
+fn pictures_in(srcset: Str) -> List<Picture> {
+  rest = srcset[srcset.skip(0, separators)..]
+  if rest.is_empty() { return [] }
+  address = rest[..rest.find_in(spaces) else rest.size]
+  var end = address.size
+  while not address.ends_with(",") and end < rest.size and rest[end] != ',' {
+    end += if rest[end] == '(' { rest[end..].find_or_end(')') } else { 1 }
+  }
+
+  picture = Picture { address: address.trim_chars(","), size: rest[address.size..end].trim() }
+  [picture] + pictures_in(rest[end..])
+}
+
+// Divides the template before it has any data, and renders each address as an image's `src`.
+fn intended_pictures(scraps: [Scrap]) -> List<Picture>? {
+  var values = scraps.filter(scrap => scrap.1), pictures = List<Picture>()
+  for pattern in pictures_in(pattern_of(scraps)) {
+    if pattern.address.starts_with("$") {
+      first = values[0].0
+      if first.trim_chars(",") != first or (first.has(',') and first.has(' ')) { return none }
+    }
+
+    var source = "", size = ""
+    for char in pattern.address.chars {
+      if char == '$' { source.add(source_of([values.remove(0)])) } else { source.push_char(char) }
+    }
+
+    for char in pattern.size.chars {
+      if char == '$' and values[0].0 is not "" | "1.5" | ".." { return none }
+      if char == '$' { size.add(values.remove(0).0) } else { size.push_char(char) }
+    }
+
+    address = try attribute_from("<img src", source)
+    if address.is_empty() or address.trim_chars(",") != address { return none }
+    pictures.push(Picture { address, size: size.trim() })
+  }
+
+  pictures
+}
+
+test "a browser finds just the template's pictures, each as it would be in a src" {
+  set_time_limit(120s)
+  start = each("", "a ", "//a 1x,/")
+  markup = ["//a", "data:", ".", " ", "&#10;", ",", "&comma;", "(", ")"].map(text => (text, false))
+  values = ["", "1.5", "..", "/a b", "a,b", "a,", "a, b", "javascript:a"].map(text => (text, true))
+  for_each_link([(start, false)], markup + values, 4, scraps => {
+    source = source_of(scraps)
+    found = attribute_from("<img srcset", source).map(srcset => pictures_in(srcset))
+    expect (source, found) == (source, intended_pictures(scraps))
+  })
 }

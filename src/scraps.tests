@@ -1,0 +1,32 @@
+// Helpers that put attributes together from scraps of markup and data.
+import html
+import ./origin { Problem }
+import ./sites { page_of }
+
+// A run of a link, and whether it comes from the data.
+pub type Scrap = (Str, Bool)
+
+// Calls `check` with every link that has `start`, and then up to `size` of the scraps.
+pub fn for_each_link(start: [Scrap], scraps: [Scrap], size: Int, check: fn([Scrap])) {
+  check(start)
+  if size == 0 { return }
+  for scrap in scraps { for_each_link(start + [scrap], scraps, size - 1, check) }
+}
+
+// The template's text as a browser decodes it, with a `$` for each value.
+pub fn pattern_of(scraps: [Scrap]) -> Text {
+  html.unescape_attribute(scraps.map(((text, is_data)) => if is_data { "$" } else { text }).join(""))
+}
+
+pub fn source_of(scraps: [Scrap]) -> Text {
+  scraps.map(((text, is_data)) => if is_data { "\{\{ \"{text}\" }}" } else { copy text }).join("")
+}
+
+// Renders a tag that ends with an attribute, and returns what a browser reads from that, or none if
+// it's refused.
+pub fn attribute_from(opening: Str, source: Str) -> Text? {
+  page = page_of([("page", "{opening}=\"{source}\">")], `{}`) catch Problem(_) { return none }
+  tokens = html.tokens(page.bytes.utf8_lossy())
+  [:start(tag)] = tokens else panic("the page is one tag")
+  tag.attributes[tag.attributes.size - 1].1
+}
