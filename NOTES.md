@@ -12,10 +12,8 @@
   is no "raw" or "safe" switch.
 - **What happens where browsers may disagree about the markup?** No value may follow it, anywhere in
   the page. That refuses a few pages which would have been harmless. The cases are listed below.
-- **Are `srcset` and the address in `<meta http-equiv="refresh">` links?** Today they're ordinary
-  attributes. So a space or a comma in `srcset="/img/{{ name }} 2x"` breaks the picture or adds one
-  from another site, and `content="0;url={{ to }}"` takes any scheme, even `javascript:`, which is
-  left to the browser to refuse. Treating them as links would stop a whole list in one value.
+- **Is the address in `<meta http-equiv="refresh">` a link?** Today it's an ordinary attribute, so
+  `content="0;url={{ to }}"` takes any scheme, even `javascript:`.
 - **Should rule 9 cover a host's last dot, or a mail address?** Data can still change the site
   in `https://a.test{{ rest }}./`, since the template puts a dot later in the host, and the domain in
   `mailto:ann@a.test{{ rest }}`, since a `mailto:` link has no host.
@@ -24,13 +22,13 @@
 1. My data can never open a tag, close one, or get out of the attribute that I put it in.
 2. My data is escaped once, for the place where it lands, so a reader sees exactly what I gave,
    apart from CR and NUL, which are written as they are.
-3. My data can never turn a link into a script.
+3. My data can never turn a link into a script, in a `srcset` either.
 4. The most specific override of a block wins, and `{% parent %}` goes up exactly one level.
 5. A fragment that I pass to a component sees my variables, and never the component's.
 6. Every part of the page is traced to the template line that produced it.
 7. If anything is wrong, no page is written, and the one that I had is left as it was.
 8. A line break that begins my data reaches the reader.
-9. My data can't lengthen a host that I finished.
+9. My data can't add a picture to a `srcset`, or lengthen a host that I finished.
 
 ## Other rules that a user would notice
 - Every template that is named is read and checked, even in a branch that isn't taken.
@@ -69,6 +67,8 @@
   link, as `/{{ a }}/b` and `https://{{ a }}/b` would if it's empty, or `{{ a }}/b` if it's `/`.
 - In a host, any character outside ASCII counts as a letter. A user's name before `@` isn't part of
   the host, and `https:a.test` has a host though it has no slashes.
+- In a `srcset`, `{{ a }},{{ b }}` is one address, since a browser needs whitespace to end one. An
+  empty value can't leave a comma at either end of an address, as in `/w_9,{{ name }} 2x`.
 - Data may be the whole address of a `<link>` or an `<iframe>`.
 - A page can't end inside a tag, a comment, a script, a style, a title or a textarea. Nothing
   ends a `<plaintext>`, so a page can't have one.

@@ -1,24 +1,31 @@
 // The terms in which it's proved that no link which holds a value goes unchecked.
 part of tracker
 
-// Where an attribute's value is in the page.
-pub spec data Link { start: Int, end: Int }
+// Where an attribute that holds addresses is in the page, and the values that are in those.
+pub spec data Link { start: Int, end: Int, syntax: Syntax, values: List<LinkValue> }
 
-// Whether the link is all that is between two quotes, and isn't a script.
+pub spec fn Link.has_value_at(self, at: Int) -> Bool {
+  @start <= at < @end and any value in @values { @start + value.start == at }
+}
+
+// Whether the link is all that is between two quotes, and none of its values is in a script.
 pub spec fn is_harmless_link(page: [u8], link: Link) -> Bool {
   0 < link.start <= link.end < page.size
     and page[link.start - 1] is '"' | '\''
     and page[link.end] == page[link.start - 1]
     and not page[link.start..link.end].has(page[link.end])
-    and is_harmless(page[link.start..link.end])
+    and are_harmless(link.syntax, page[link.start..link.end], link.values)
 }
 
 spec fn Tracker.link_start(self) -> Int { @history.size - @recent.size }
 
-// Whether this offset is in a link that has been checked, or in one that will be when it ends.
+spec fn Tracker.open_link(self) -> Link {
+  Link { start: @link_start(), end: @history.size, syntax: @syntax(), values: @link_values }
+}
+
+// Whether a value begins here in a link that has been checked, or in one that will be when it ends.
 pub spec fn Tracker.is_in_link(self, at: Int) -> Bool {
-  (any link in @links { link.start <= at < link.end })
-    or (@first_value_at is not none and @link_start() <= at < @history.size)
+  (any link in @links { link.has_value_at(at) }) or @open_link().has_value_at(at)
 }
 
 pub spec fn Tracker.is_sound(self) -> Bool {
@@ -30,7 +37,7 @@ pub spec fn Tracker.is_sound(self) -> Bool {
         and @history[start..] == @recent
         and not @recent.has(quote.byte)
     } else {
-      @first_value_at is none
+      @link_values.is_empty()
     }
 }
 

@@ -66,7 +66,16 @@ pub fn escape(place: Place, value: [u8]) -> List<u8> {
     every byte in result { byte is not ':' | '/' | '\\' | '?' | '#' | '&' | '=' | '@' }
   }
 
-  // A browser drops one line break there, so it's given one of its own to drop.
+  // Nor can a value end one of a list's addresses, or part of a link add a comma to one.
+  claim if place is :whole_link | :link_part {
+    every byte in result { not byte.is_space() }
+  }
+
+  claim if place is :link_part {
+    every byte in result { byte != ',' }
+  }
+
+  // A browser drops a line break that comes first in a <pre>, so it's given one of its own to drop.
   var out = List<u8>()
   if place is :first_text and value is ['\n' | '\r', ..] { out.push('\n') }
   for byte in value { add_byte(edit out, place, byte) }

@@ -8,7 +8,7 @@ const scheme_bytes = ascii_set_where(c => c is 'a'..='z' | 'A'..='Z' | '0'..='9'
 const slashes = ascii_set("/\\")  // A browser reads a backslash as a slash.
 const host_ends = ascii_set("/\\?#")
 
-// Whether a browser takes this attribute's value for an address, and not for code to run or show.
+// Whether a browser takes this link for an address, and not for code to run or show.
 pub spec fn is_harmless(written: [u8]) -> Bool {
   if written.size > 1 << 48 { return false }  // No page is that long.
   if as_browser_reads(written) returns link {
@@ -24,9 +24,19 @@ spec fn begins_with(link: [u8], lower: [u8]) -> Bool {
   link.size >= lower.size and every i in 0..lower.size { link[i].lower_ascii() == lower[i] }
 }
 
-// `written` is the attribute's value as it is in the page, and its first `fixed_size` bytes are
-// those that came before any data.
-pub fn check_link(written: [u8], fixed_size: Size) fails Refusal {
+// Where a value is in its link or attribute, and how it was escaped.
+pub data LinkValue { start: Size, end: Size, place: Place }
+
+// `written` is the link as it is in the page. It holds at least one value.
+pub fn check_link(written: [u8], values: [LinkValue]) fails Refusal {
+  claim if succeeds { is_harmless(written) }
+
+  check_scheme(written, values[0].start)
+  check_destination(written, values)
+}
+
+// The first `fixed_size` bytes are those that came before any data.
+fn check_scheme(written: [u8], fixed_size: Size) fails Refusal {
   claim if succeeds { is_harmless(written) }
 
   link = as_browser_reads(written)
@@ -42,12 +52,9 @@ pub fn check_link(written: [u8], fixed_size: Size) fails Refusal {
   }
 }
 
-// Where a value is in its attribute, and how it was escaped.
-pub data LinkValue { start: Size, end: Size, place: Place }
-
 // Fails if the values lead a link away from where the template points it. No escape helps, since a
 // value can do that by being empty, and a browser reads `%2E` as a dot.
-pub fn check_destination(written: [u8], values: [LinkValue]) fails Refusal {
+fn check_destination(written: [u8], values: [LinkValue]) fails Refusal {
   link = Address.new(written, values)
   if link.leaves_site() { fail Refusal.leaves_site(link.text) }
   if link.lengthens_host() { fail Refusal.lengthens_host }

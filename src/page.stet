@@ -62,7 +62,7 @@ pub spec fn Page.has_harmless_links(self) -> Bool {
   every piece in @pieces {
     if piece.content is :value(:whole_link | :link_part) {
       any link in @tracker.links {
-        link.start <= piece.start < link.end and is_harmless_link(@bytes, link)
+        link.has_value_at(piece.start) and is_harmless_link(@bytes, link)
       }
     }
   }

@@ -13,6 +13,9 @@ pub type Refusal =
   | leaves_site(Text)
   | lengthens_host
   | leaves_folder
+  | lists_pictures
+  | empty_picture
+  | not_a_size
 
 pub fn Refusal.message(self) -> Text {
   match self {
@@ -32,5 +35,9 @@ pub fn Refusal.message(self) -> Text {
       "a value can't lengthen a link's host or port, so write the `/` in the template"
     :leaves_folder =>
       "a value in a link's path can't make a . or .., which would name another folder"
+    :lists_pictures =>
+      "a value can't be a list of pictures, or have a comma at either end, so use a loop"
+    :empty_picture => "a value can't leave a picture's address empty, or with a comma at either end"
+    :not_a_size => "a value in a picture's size can have only digits and dots"
   }
 }

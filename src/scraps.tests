@@ -15,7 +15,9 @@ pub fn for_each_link(start: [Scrap], scraps: [Scrap], size: Int, check: fn([Scra
 
 // The template's text as a browser decodes it, with a `$` for each value.
 pub fn pattern_of(scraps: [Scrap]) -> Text {
-  html.unescape_attribute(scraps.map(((text, is_data)) => if is_data { "$" } else { text }).join(""))
+  html.unescape_attribute(
+    scraps.map(((text, is_data)) => if is_data { "$" } else { text }).join("")
+  )
 }
 
 pub fn source_of(scraps: [Scrap]) -> Text {

@@ -5,9 +5,10 @@
 // doesn't move the start or the end of anything.
 part checked_links
 
+import ./addresses { Cursor, Syntax, are_harmless, check_addresses }
 import ./doubt { Doubts }
 import ./escape { Place, escape, escaped }
-import ./links { LinkValue, check_destination, check_link, is_harmless }
+import ./links { LinkValue }
 import ./nesting { Nesting, Reading, is_code_element }
 import ./refusal { Refusal }
 
@@ -46,8 +47,8 @@ pub type Tracker {
   attribute: Text = "",  // the latest attribute's name, in lower case
   is_in_reference: Bool = false,
   drops_line_break: Bool = false,  // whether the last byte ended a start tag such as <pre>
-  first_value_at: Size? = none,    // where in `recent` the first value begins, in a link
-  link_values: List<LinkValue> = [],
+  link_values: List<LinkValue> = [],  // the values in `recent` that are in a link
+  cursor: Cursor? = none,  // at the latest value in `recent`, if that is more than a link
   nesting: Nesting = Nesting.new(),
   doubts: Doubts = Doubts.new(),
   // Every byte that has been read, and the finished links that hold values.
@@ -68,11 +69,9 @@ pub fn Tracker.read(edit self, markup: [u8]) fails Refusal {
     // An open link only ends at its quote, so it can't get past the check below.
     invariant if (old self).is_sound() { @follows(old self, markup[..index]) }
 
-    if @first_value_at is some(at) and @mode is :quoted_value(quote) and byte == quote.byte {
-      check_link(@recent, at)
-      check_destination(@recent, @link_values)
-      @links = proof_only(@links + [Link { start: @link_start(), end: @history.size }])
-      @first_value_at = none
+    if not @link_values.is_empty() and @mode is :quoted_value(quote) and byte == quote.byte {
+      check_addresses(@syntax(), @recent, @link_values)
+      @links = proof_only(@links + [@open_link()])
       @link_values.clear()
     }
 
@@ -98,10 +97,20 @@ pub fn Tracker.read_value(edit self, value: [u8]) -> (Place, List<u8>) fails Ref
     @is_in_link((old @history).size)
   }
 
+  // In a srcset, only a number goes outside the links that are checked.
+  claim if succeeds and @mode is :quoted_value(_) and old @attribute is "srcset" | "imagesrcset" {
+    result.0 is :whole_link | :link_part or every byte in value { byte is '0'..='9' | '.' }
+  }
+
   place = @place()
+  if @mode is :quoted_value(_) and @syntax() is not :link {
+    cursor = @cursor_at_end()
+    cursor.check_value(place, value)
+    @cursor = cursor
+  }
+
   bytes = escape(place, value)
   if place is :whole_link | :link_part {
-    if @first_value_at is none { @first_value_at = @recent.size }
     @link_values.push(LinkValue { start: @recent.size, end: @recent.size + bytes.size, place })
   }
 
@@ -112,7 +121,7 @@ pub fn Tracker.read_value(edit self, value: [u8]) -> (Place, List<u8>) fails Ref
 inline fn Tracker.read_byte(edit self, byte: u8) {
   claim @history == old @history + [byte]
     and @links == old @links
-    and @first_value_at == old @first_value_at
+    and @link_values == old @link_values
   claim if old @mode is :quoted_value(quote) and byte != quote.byte {
     @mode == old @mode and @recent == old @recent + [byte]
   } else if @mode is :quoted_value(quote) {
@@ -152,6 +161,7 @@ fn Tracker.change_mode(edit self, next: Mode, byte: u8) {
   @note_end_of_mode(next)
   @mode = next
   @recent.clear()
+  @cursor = none
   if next is :tag_name | :attribute_name | :declaration | :text_element_tag { @recent.push(byte) }
 
   // The dashes of a script's `<!--` count toward a `-->`.
@@ -347,10 +357,25 @@ pub fn Tracker.unfinished_part(self) -> Text {
   }
 }
 
+// How the open attribute is read, if it holds any addresses.
+fn Tracker.syntax(self) -> Syntax {
+  // These are judged from quote to quote.
+  claim if @attribute is "href" | "xlink:href" | "src" | "action" | "formaction" { result is :link }
+
+  if @attribute is "srcset" | "imagesrcset" { :srcset } else { :link }
+}
+
+fn Tracker.cursor_at_end(self) -> Cursor {
+  var cursor = @cursor else Cursor.new(@syntax())
+  cursor.read_to_end(@recent)
+  cursor
+}
+
 fn Tracker.place_in_attribute(self) -> Place {
+  if @syntax() is not :link { return @cursor_at_end().place(@link_values) }
   match attribute_kind(@tag, @attribute) {
     :plain => :attribute
-    :link => if @first_value_at is none and @recent.all(is_space) {
+    :link => if @link_values.is_empty() and @recent.all(is_space) {
       :whole_link
     } else {
       :link_part

@@ -40,6 +40,10 @@ expect_equal "$(grep -c 'part of a link' out)" 200000
 echo '<a href="?{% for row in rows %}/{{ row }}{% endfor %}">' > site/dots
 expect_equal "$(run render site dots --data dots.json | tr -d ./)" '<a href="?">'
 
+# One srcset with a picture for every row.
+echo '<img srcset="{% for row in rows %}/{{ row }} {{ loop.index }}w, {% endfor %}">' > site/srcset
+expect_equal "$(run render site srcset --data rows.json | grep -o '/a%26b [0-9]*w' | wc -l)" 199999
+
 # SVG whose elements are never closed, and many a <noscript> after it.
 echo '<svg>{% for row in rows %}<g id="{{ row }}">{% endfor %}</svg>' > site/svg
 echo '{% for row in rows %}<noscript><title>{{ row }}</title></noscript>{% endfor %}' >> site/svg

@@ -1,0 +1,156 @@
+// Finds the addresses in an attribute that holds more than a link, so that each can be escaped and
+// judged as a link of its own.
+import html
+import ./escape { Place }
+import ./links { LinkValue, check_link, is_harmless }
+import ./refusal { Refusal }
+
+// How a browser reads an attribute.
+pub table Syntax | first_stage: Stage {
+  link           | :last_address
+  srcset         | :before_picture
+}
+
+// What a browser is in the middle of, by the HTML standard's rules for each syntax.
+pub type Stage =
+  | before_picture
+  | picture        // in a picture's address
+  | picture_comma  // after a comma there, which is only part of the address if more follows
+  | size
+  | parentheses   // in a size, where a comma ends nothing
+  | last_address  // in an address that runs to the attribute's end
+
+// All whitespace is given as a space.
+table stage_after(stage: Stage, byte: u8) -> Stage {
+  :before_picture            | ' ' or ',' => :before_picture
+  :before_picture            | _          => :picture
+  :picture                   | ' '        => :size
+  :picture_comma             | ' '        => :before_picture
+  :picture or :picture_comma | ','        => :picture_comma
+  :picture or :picture_comma | _          => :picture
+  :size                      | ','        => :before_picture
+  :size                      | '('        => :parentheses
+  :size                      | _          => :size
+  :parentheses               | ')'        => :size
+  :parentheses               | _          => :parentheses
+  :last_address              | _          => :last_address
+}
+
+// How far an attribute has been read, so that each of its values needn't read it all again.
+pub type Cursor { at: Size, stage: Stage }
+
+pub fn Cursor.new(syntax: Syntax) -> Cursor { Cursor { at: 0, stage: syntax.first_stage } }
+
+// Reads one byte or character reference.
+fn Cursor.step(edit self, written: [u8]) {
+  var byte = written[@at]
+  @at += 1
+  if byte == '&'
+      and html.parse_reference(written[@at..], in_attribute: true) is some((text, size)) {
+    if text.bytes is [ascii] { byte = ascii }
+    @at += size
+  }
+
+  @stage = stage_after(@stage, if byte.is_space() { ' ' } else { byte })
+}
+
+pub fn Cursor.read_to_end(edit self, written: [u8]) {
+  while @at < written.size { @step(written) }
+}
+
+// How a value is escaped here. `earlier` has the values that are already in the attribute's links.
+pub fn Cursor.place(self, earlier: [LinkValue]) -> Place {
+  match @stage {
+    :before_picture => if earlier.last()?.end == @at { :link_part } else { :whole_link }
+    :picture | :picture_comma | :last_address => :link_part
+    :size | :parentheses => :attribute
+  }
+}
+
+// Fails if the value isn't the kind of thing that belongs here.
+pub fn Cursor.check_value(self, place: Place, value: [u8]) fails Refusal {
+  match @stage {
+    :before_picture if place is :whole_link and is_list(value) => fail Refusal.lists_pictures
+    :size | :parentheses if not value.all(byte => byte is '0'..='9' | '.') =>
+      fail Refusal.not_a_size
+    else => {}
+  }
+}
+
+// An address can have commas inside it, as in /w_9,h_9/cat.png.
+fn is_list(value: [u8]) -> Bool {
+  value.starts_with(",")
+    or value.ends_with(",")
+    or (value.has(',') and value.any(byte => byte.is_space()))
+}
+
+// Where an address is in its attribute.
+data Span { start: Size, end: Size }
+
+fn addresses(syntax: Syntax, written: [u8]) -> List<Span> {
+  var cursor = Cursor.new(syntax), spans = List<Span>(), start: Size = 0
+  while cursor.at < written.size {
+    cursor.step(written)
+    match cursor.stage {
+      :picture | :last_address => {
+        if spans.last()?.start == start { _ = spans.pop() }
+        spans.push(Span { start, end: cursor.at })
+      }
+      :picture_comma => {}
+      else => start = cursor.at
+    }
+  }
+
+  spans
+}
+
+// Whether each of the values is in an address that isn't a script.
+pub spec fn are_harmless(syntax: Syntax, written: [u8], values: [LinkValue]) -> Bool {
+  if syntax is :link { return is_harmless(written) }
+  if written.size > 1 << 48 { return false }  // No page is that long.
+  if addresses(syntax, written) returns spans {
+    return every value in values {
+      any span in spans { holds_harmlessly(written, span, value) }
+    }
+  }
+
+  false
+}
+
+spec fn holds_harmlessly(written: [u8], span: Span, value: LinkValue) -> Bool {
+  span.holds(value)
+    and span.start <= span.end <= written.size
+    and is_harmless(written[span.start..span.end])
+}
+
+fn Span.holds(self, value: LinkValue) -> Bool { @start <= value.start and value.end <= @end }
+
+// Judges each address that holds a value, once the attribute has ended.
+pub fn check_addresses(syntax: Syntax, written: [u8], values: [LinkValue]) fails Refusal {
+  claim if succeeds { are_harmless(syntax, written, values) }
+
+  if syntax is :link { return check_link(written, values) }
+  spans = addresses(syntax, written)
+  var done: Size = 0
+  for span in spans {
+    invariant done <= values.size and every i in 0..done {
+      any checked in spans { holds_harmlessly(written, checked, values[i]) }
+    }
+
+    count = values[done..].find_where(value => not span.holds(value)) else (values.size - done)
+    if count == 0 { continue }
+    check_link(
+      written[span.start..span.end],
+      values[done..done + count].map(value => span.within(value)),
+    )
+    done += count
+  }
+
+  // Only an empty value can be outside every address.
+  if done < values.size { fail Refusal.empty_picture }
+}
+
+// Counts a value's position from the start of the address.
+fn Span.within(self, value: LinkValue) -> LinkValue {
+  LinkValue { ..value, start: value.start - @start, end: value.end - @start }
+}
