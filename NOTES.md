@@ -12,8 +12,6 @@
   is no "raw" or "safe" switch.
 - **What happens where browsers may disagree about the markup?** No value may follow it, anywhere in
   the page. That refuses a few pages which would have been harmless. The cases are listed below.
-- **Is the address in `<meta http-equiv="refresh">` a link?** Today it's an ordinary attribute, so
-  `content="0;url={{ to }}"` takes any scheme, even `javascript:`.
 - **Should rule 9 cover a host's last dot, or a mail address?** Data can still change the site
   in `https://a.test{{ rest }}./`, since the template puts a dot later in the host, and the domain in
   `mailto:ann@a.test{{ rest }}`, since a `mailto:` link has no host.
@@ -22,7 +20,7 @@
 1. My data can never open a tag, close one, or get out of the attribute that I put it in.
 2. My data is escaped once, for the place where it lands, so a reader sees exactly what I gave,
    apart from CR and NUL, which are written as they are.
-3. My data can never turn a link into a script, in a `srcset` either.
+3. My data can never turn a link into a script, in a `srcset` or a redirect either.
 4. The most specific override of a block wins, and `{% parent %}` goes up exactly one level.
 5. A fragment that I pass to a component sees my variables, and never the component's.
 6. Every part of the page is traced to the template line that produced it.
@@ -69,6 +67,8 @@
   the host, and `https:a.test` has a host though it has no slashes.
 - In a `srcset`, `{{ a }},{{ b }}` is one address, since a browser needs whitespace to end one. An
   empty value can't leave a comma at either end of an address, as in `/w_9,{{ name }} 2x`.
+- An empty value can't be a refresh's delay. Only a `url=` that comes before the address counts, so a
+  value is refused in `0;/go?url={{ to }}`. Outside a `<meta>`, `http-equiv` is an ordinary attribute.
 - Data may be the whole address of a `<link>` or an `<iframe>`.
 - A page can't end inside a tag, a comment, a script, a style, a title or a textarea. Nothing
   ends a `<plaintext>`, so a page can't have one.

@@ -9,6 +9,7 @@ import ./refusal { Refusal }
 pub table Syntax | first_stage: Stage {
   link           | :last_address
   srcset         | :before_picture
+  refresh        | :before_delay
 }
 
 // What a browser is in the middle of, by the HTML standard's rules for each syntax.
@@ -17,23 +18,47 @@ pub type Stage =
   | picture        // in a picture's address
   | picture_comma  // after a comma there, which is only part of the address if more follows
   | size
-  | parentheses   // in a size, where a comma ends nothing
+  | parentheses  // in a size, where a comma ends nothing
+  | before_delay
+  | delay
+  | after_delay
+  | before_url
+  | after_u
+  | after_ur
+  | after_url
+  | before_target  // after `url=`
+  | quoted_target
+  | without_url   // in a refresh that has something else where `url=` would be
   | last_address  // in an address that runs to the attribute's end
 
-// All whitespace is given as a space.
+// All whitespace is given as a space, and letters are in lower case.
 table stage_after(stage: Stage, byte: u8) -> Stage {
-  :before_picture            | ' ' or ',' => :before_picture
-  :before_picture            | _          => :picture
-  :picture                   | ' '        => :size
-  :picture_comma             | ' '        => :before_picture
-  :picture or :picture_comma | ','        => :picture_comma
-  :picture or :picture_comma | _          => :picture
-  :size                      | ','        => :before_picture
-  :size                      | '('        => :parentheses
-  :size                      | _          => :size
-  :parentheses               | ')'        => :size
-  :parentheses               | _          => :parentheses
-  :last_address              | _          => :last_address
+  :before_picture                         | ' ' or ','         => :before_picture
+  :before_picture                         | _                  => :picture
+  :picture                                | ' '                => :size
+  :picture_comma                          | ' '                => :before_picture
+  :picture or :picture_comma              | ','                => :picture_comma
+  :picture or :picture_comma              | _                  => :picture
+  :size                                   | ','                => :before_picture
+  :size                                   | '('                => :parentheses
+  :size                                   | _                  => :size
+  :parentheses                            | ')'                => :size
+  :parentheses                            | _                  => :parentheses
+  :before_delay                           | ' '                => :before_delay
+  :before_delay or :delay                 | '0'..='9' or '.'   => :delay
+  :delay or :after_delay                  | ' '                => :after_delay
+  :before_delay or :delay or :after_delay | ';' or ','         => :before_url
+  :before_url                             | ' '                => :before_url
+  :before_delay or :delay or :after_delay or :before_url | 'u' => :after_u
+  :after_u                                | 'r'                => :after_ur
+  :after_ur                               | 'l'                => :after_url
+  :after_url                              | ' '                => :after_url
+  :after_url                              | '='                => :before_target
+  :before_target                          | ' '                => :before_target
+  :before_target                          | '"' or '\''        => :quoted_target
+  :quoted_target                          | _                  => :quoted_target
+  :before_target or :last_address         | _                  => :last_address
+  _                                       | _                  => :without_url
 }
 
 // How far an attribute has been read, so that each of its values needn't read it all again.
@@ -51,7 +76,7 @@ fn Cursor.step(edit self, written: [u8]) {
     @at += size
   }
 
-  @stage = stage_after(@stage, if byte.is_space() { ' ' } else { byte })
+  @stage = stage_after(@stage, if byte.is_space() { ' ' } else { byte.lower_ascii() })
 }
 
 pub fn Cursor.read_to_end(edit self, written: [u8]) {
@@ -59,11 +84,15 @@ pub fn Cursor.read_to_end(edit self, written: [u8]) {
 }
 
 // How a value is escaped here. `earlier` has the values that are already in the attribute's links.
-pub fn Cursor.place(self, earlier: [LinkValue]) -> Place {
+pub fn Cursor.place(self, earlier: [LinkValue]) -> Place fails Refusal {
   match @stage {
     :before_picture => if earlier.last()?.end == @at { :link_part } else { :whole_link }
+    :before_target => if earlier.is_empty() { :whole_link } else { :link_part }
     :picture | :picture_comma | :last_address => :link_part
-    :size | :parentheses => :attribute
+    :size | :parentheses | :before_delay | :delay => :attribute
+    :quoted_target => fail Refusal.in_quoted_target
+    :after_delay | :before_url | :after_u | :after_ur | :after_url | :without_url =>
+      fail Refusal.stray_in_refresh
   }
 }
 
@@ -73,6 +102,9 @@ pub fn Cursor.check_value(self, place: Place, value: [u8]) fails Refusal {
     :before_picture if place is :whole_link and is_list(value) => fail Refusal.lists_pictures
     :size | :parentheses if not value.all(byte => byte is '0'..='9' | '.') =>
       fail Refusal.not_a_size
+    :before_delay | :delay if value.is_empty() or not value.all(byte => byte.is_digit()) =>
+      fail Refusal.stray_in_refresh
+    :before_target if value is ['"' | '\'', ..] => fail Refusal.in_quoted_target
     else => {}
   }
 }
@@ -87,16 +119,23 @@ fn is_list(value: [u8]) -> Bool {
 // Where an address is in its attribute.
 data Span { start: Size, end: Size }
 
+// Leaves out an address that may hold no value.
 fn addresses(syntax: Syntax, written: [u8]) -> List<Span> {
   var cursor = Cursor.new(syntax), spans = List<Span>(), start: Size = 0
   while cursor.at < written.size {
     cursor.step(written)
     match cursor.stage {
-      :picture | :last_address => {
+      // Like an `href`, a refresh's address may be empty, or begin with spaces.
+      :before_target if spans.is_empty() => {
+        start = cursor.at
+        spans.push(Span { start, end: start })
+      }
+      :picture | :before_target | :last_address => {
         if spans.last()?.start == start { _ = spans.pop() }
         spans.push(Span { start, end: cursor.at })
       }
       :picture_comma => {}
+      :quoted_target => return []
       else => start = cursor.at
     }
   }
@@ -146,8 +185,10 @@ pub fn check_addresses(syntax: Syntax, written: [u8], values: [LinkValue]) fails
     done += count
   }
 
-  // Only an empty value can be outside every address.
-  if done < values.size { fail Refusal.empty_picture }
+  // Only an empty value can be outside every address, by what the template put after it.
+  if done < values.size {
+    fail if syntax is :refresh { Refusal.in_quoted_target } else { Refusal.empty_picture }
+  }
 }
 
 // Counts a value's position from the start of the address.

@@ -16,6 +16,10 @@ pub type Refusal =
   | lists_pictures
   | empty_picture
   | not_a_size
+  | stray_in_refresh
+  | in_quoted_target
+  | before_refresh
+  | in_http_equiv
 
 pub fn Refusal.message(self) -> Text {
   match self {
@@ -39,5 +43,11 @@ pub fn Refusal.message(self) -> Text {
       "a value can't be a list of pictures, or have a comma at either end, so use a loop"
     :empty_picture => "a value can't leave a picture's address empty, or with a comma at either end"
     :not_a_size => "a value in a picture's size can have only digits and dots"
+    :stray_in_refresh => "a value in a refresh has to be the delay, in digits, or follow `url=`"
+    :in_quoted_target => "a value can't be in a refresh's address if that begins with a quote"
+    :before_refresh =>
+      `put http-equiv="refresh" before the content attribute, since that holds a value`
+    :in_http_equiv =>
+      "a value can't go in http-equiv, which decides what the content attribute means"
   }
 }

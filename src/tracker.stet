@@ -5,6 +5,7 @@
 // doesn't move the start or the end of anything.
 part checked_links
 
+import html
 import ./addresses { Cursor, Syntax, are_harmless, check_addresses }
 import ./doubt { Doubts }
 import ./escape { Place, escape, escaped }
@@ -44,7 +45,9 @@ pub type Tracker {
   previous: u8 = 0,       // the last byte, whatever mode it was in
   tag: Text = "",         // the latest tag's name, in lower case
   is_end_tag: Bool = false,
-  attribute: Text = "",  // the latest attribute's name, in lower case
+  attribute: Text = "",             // the latest attribute's name, in lower case
+  http_equiv: Text? = none,         // the latest tag's, in lower case, if it's a <meta>
+  has_early_content: Bool = false,  // whether its `content` got a value before that was known
   is_in_reference: Bool = false,
   drops_line_break: Bool = false,  // whether the last byte ended a start tag such as <pre>
   link_values: List<LinkValue> = [],  // the values in `recent` that are in a link
@@ -61,7 +64,7 @@ pub fn Tracker.new() -> Tracker { Tracker {} }
 fn is_space(byte: u8) -> Bool { byte is ' ' | '\t' | '\n' | '\r' | 0x0c }
 fn ends_name(byte: u8) -> Bool { is_space(byte) or byte is '/' | '>' }
 
-// Reads a template's own text. Fails if that ends a link which a value has made unsafe.
+// Reads a template's own text. Fails if that shows an earlier value in the tag to be unsafe.
 pub fn Tracker.read(edit self, markup: [u8]) fails Refusal {
   claim if succeeds and (old self).is_sound() { @follows(old self, markup) }
 
@@ -76,6 +79,7 @@ pub fn Tracker.read(edit self, markup: [u8]) fails Refusal {
     }
 
     @read_byte(byte)
+    if @has_early_content and @is_refresh() { fail Refusal.before_refresh }
   }
 }
 
@@ -97,16 +101,22 @@ pub fn Tracker.read_value(edit self, value: [u8]) -> (Place, List<u8>) fails Ref
     @is_in_link((old @history).size)
   }
 
-  // In a srcset, only a number goes outside the links that are checked.
-  claim if succeeds and @mode is :quoted_value(_) and old @attribute is "srcset" | "imagesrcset" {
+  // In a srcset or a refresh, only a number goes outside the links that are checked.
+  claim if succeeds
+      and @mode is :quoted_value(_)
+      and (old @attribute is "srcset" | "imagesrcset"
+        or (old @attribute == "content" and old @http_equiv == "refresh")) {
     result.0 is :whole_link | :link_part or every byte in value { byte is '0'..='9' | '.' }
   }
 
   place = @place()
-  if @mode is :quoted_value(_) and @syntax() is not :link {
-    cursor = @cursor_at_end()
-    cursor.check_value(place, value)
-    @cursor = cursor
+  if @mode is :quoted_value(_) {
+    if @attribute == "content" and @http_equiv is none { @has_early_content = true }
+    if @syntax() is not :link {
+      cursor = @cursor_at_end()
+      cursor.check_value(place, value)
+      @cursor = cursor
+    }
   }
 
   bytes = escape(place, value)
@@ -162,7 +172,9 @@ fn Tracker.change_mode(edit self, next: Mode, byte: u8) {
   @mode = next
   @recent.clear()
   @cursor = none
-  if next is :tag_name | :attribute_name | :declaration | :text_element_tag { @recent.push(byte) }
+  if next is :tag_name | :attribute_name | :unquoted_value | :declaration | :text_element_tag {
+    @recent.push(byte)
+  }
 
   // The dashes of a script's `<!--` count toward a `-->`.
   if next is :code_element(:in_comment) and byte == '-' { @recent.extend("--") }
@@ -171,9 +183,17 @@ fn Tracker.change_mode(edit self, next: Mode, byte: u8) {
 // Keeps what is needed later from the mode that has just ended.
 fn Tracker.note_end_of_mode(edit self, next: Mode) {
   match @mode {
-    :tag_open => @is_end_tag = next is :end_tag_open
+    :tag_open => {
+      @is_end_tag = next is :end_tag_open
+      @http_equiv = none
+      @has_early_content = false
+    }
     :tag_name if next is :before_attribute => @tag = @recent_name()
     :attribute_name => @attribute = @recent_name()
+
+    // A browser keeps the first of two attributes with one name.
+    :quoted_value(_) | :unquoted_value if @is_in_http_equiv() and @http_equiv is none =>
+      @http_equiv = html.unescape_attribute(@recent.utf8_lossy()).lower_ascii()
     :text_element_tag | :code_element(_) if next is :text | :before_attribute => {
       @is_end_tag = true
       @doubts.end_text()
@@ -211,6 +231,10 @@ fn Tracker.is_in_tag(self) -> Bool {
 }
 
 fn Tracker.is_self_closing(self) -> Bool { @mode is :before_attribute and @previous == '/' }
+
+fn Tracker.is_in_http_equiv(self) -> Bool { @tag == "meta" and @attribute == "http-equiv" }
+
+fn Tracker.is_refresh(self) -> Bool { @http_equiv == "refresh" }
 
 fn Tracker.recent_name(self) -> Text { @recent.lower_ascii().utf8_lossy() }
 
@@ -362,7 +386,11 @@ fn Tracker.syntax(self) -> Syntax {
   // These are judged from quote to quote.
   claim if @attribute is "href" | "xlink:href" | "src" | "action" | "formaction" { result is :link }
 
-  if @attribute is "srcset" | "imagesrcset" { :srcset } else { :link }
+  match @attribute {
+    "srcset" | "imagesrcset" => :srcset
+    "content" if @is_refresh() => :refresh
+    else => :link
+  }
 }
 
 fn Tracker.cursor_at_end(self) -> Cursor {
@@ -372,6 +400,7 @@ fn Tracker.cursor_at_end(self) -> Cursor {
 }
 
 fn Tracker.place_in_attribute(self) -> Place {
+  if @is_in_http_equiv() { fail Refusal.in_http_equiv }
   if @syntax() is not :link { return @cursor_at_end().place(@link_values) }
   match attribute_kind(@tag, @attribute) {
     :plain => :attribute

@@ -44,6 +44,11 @@ expect_equal "$(run render site dots --data dots.json | tr -d ./)" '<a href="?">
 echo '<img srcset="{% for row in rows %}/{{ row }} {{ loop.index }}w, {% endfor %}">' > site/srcset
 expect_equal "$(run render site srcset --data rows.json | grep -o '/a%26b [0-9]*w' | wc -l)" 199999
 
+# A refresh with a value for every row in its delay, and again in its address.
+each_row() { echo "{% for row in rows %}$1{% endfor %}"; }
+echo "<meta http-equiv=refresh content='$(each_row '{{ 0 }}');url=$(each_row '/{{ row }}')'>" > site/refresh
+expect_equal "$(run render site refresh --data rows.json | grep -oF '/a%26b' | wc -l)" 199999
+
 # SVG whose elements are never closed, and many a <noscript> after it.
 echo '<svg>{% for row in rows %}<g id="{{ row }}">{% endfor %}</svg>' > site/svg
 echo '{% for row in rows %}<noscript><title>{{ row }}</title></noscript>{% endfor %}' >> site/svg
