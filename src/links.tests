@@ -277,3 +277,14 @@ test "a host is found after each scheme as a browser may find it" {
   without = each("a", "tel:1", "app:a", "app:/a", "app:///a", "file:///a", "//a#a", "//a\\a")
   expect shown("<a href='{without}\{\{ x }}'>", "b") == "<a href='{without}b'>"
 }
+
+test "a value can't lengthen the host of any address in a ping" {
+  before = each("", "/log ", "https://b.test\n", "/a /b&#32;")
+  after = each("", " log.php", "\n/log")
+  expect shown("<a ping='{before}https://a.test\{\{ x }}{after}'>", ".b.test")
+    .ends_with(longer_host)
+
+  template = "<a ping='{before}//cdn$.a.test/$ \{\{ \"\" }}{after}'>"
+  expect shown(template.replace("$", `{{ x }}`), "2")
+    == template.replace("$", "2").replace(`{{ "" }}`, "")
+}
