@@ -65,6 +65,7 @@
   link, as `/{{ a }}/b` and `https://{{ a }}/b` would if it's empty, or `{{ a }}/b` if it's `/`.
 - In a host, any character outside ASCII counts as a letter. A user's name before `@` isn't part of
   the host, and `https:a.test` has a host though it has no slashes.
+- A `ping` is escaped as one link, but no value can lengthen the host of any address in it.
 - In a `srcset`, `{{ a }},{{ b }}` is one address, since a browser needs whitespace to end one. An
   empty value can't leave a comma at either end of an address, as in `/w_9,{{ name }} 2x`.
 - An empty value can't be a refresh's delay. Only a `url=` that comes before the address counts, so a

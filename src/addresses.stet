@@ -2,18 +2,21 @@
 // judged as a link of its own.
 import html
 import ./escape { Place }
-import ./links { LinkValue, check_link, is_harmless }
+import ./links { LinkValue, check_host, check_link, is_harmless }
 import ./refusal { Refusal }
 
-// How a browser reads an attribute.
-pub table Syntax | first_stage: Stage {
-  link           | :last_address
-  srcset         | :before_picture
-  refresh        | :before_delay
+// How a browser reads an attribute, and whether its values are escaped as if it were one link.
+pub table Syntax | first_stage: Stage | is_one_link: Bool {
+  link           | :last_address      | true
+  ping           | :before_word       | true
+  srcset         | :before_picture    | false
+  refresh        | :before_delay      | false
 }
 
 // What a browser is in the middle of, by the HTML standard's rules for each syntax.
 pub type Stage =
+  | before_word
+  | word  // in one of a ping's addresses
   | before_picture
   | picture        // in a picture's address
   | picture_comma  // after a comma there, which is only part of the address if more follows
@@ -33,6 +36,8 @@ pub type Stage =
 
 // All whitespace is given as a space, and letters are in lower case.
 table stage_after(stage: Stage, byte: u8) -> Stage {
+  :before_word or :word                   | ' '                => :before_word
+  :before_word or :word                   | _                  => :word
   :before_picture                         | ' ' or ','         => :before_picture
   :before_picture                         | _                  => :picture
   :picture                                | ' '                => :size
@@ -88,7 +93,7 @@ pub fn Cursor.place(self, earlier: [LinkValue]) -> Place fails Refusal {
   match @stage {
     :before_picture => if earlier.last()?.end == @at { :link_part } else { :whole_link }
     :before_target => if earlier.is_empty() { :whole_link } else { :link_part }
-    :picture | :picture_comma | :last_address => :link_part
+    :before_word | :word | :picture | :picture_comma | :last_address => :link_part
     :size | :parentheses | :before_delay | :delay => :attribute
     :quoted_target => fail Refusal.in_quoted_target
     :after_delay | :before_url | :after_u | :after_ur | :after_url | :without_url =>
@@ -130,7 +135,7 @@ fn addresses(syntax: Syntax, written: [u8]) -> List<Span> {
         start = cursor.at
         spans.push(Span { start, end: start })
       }
-      :picture | :before_target | :last_address => {
+      :word | :picture | :before_target | :last_address => {
         if spans.last()?.start == start { _ = spans.pop() }
         spans.push(Span { start, end: cursor.at })
       }
@@ -145,7 +150,7 @@ fn addresses(syntax: Syntax, written: [u8]) -> List<Span> {
 
 // Whether each of the values is in an address that isn't a script.
 pub spec fn are_harmless(syntax: Syntax, written: [u8], values: [LinkValue]) -> Bool {
-  if syntax is :link { return is_harmless(written) }
+  if syntax.is_one_link { return is_harmless(written) }
   if written.size > 1 << 48 { return false }  // No page is that long.
   if addresses(syntax, written) returns spans {
     return every value in values {
@@ -168,7 +173,8 @@ fn Span.holds(self, value: LinkValue) -> Bool { @start <= value.start and value.
 pub fn check_addresses(syntax: Syntax, written: [u8], values: [LinkValue]) fails Refusal {
   claim if succeeds { are_harmless(syntax, written, values) }
 
-  if syntax is :link { return check_link(written, values) }
+  if syntax is :ping { check_ping_hosts(written, values) }
+  if syntax.is_one_link { return check_link(written, values) }
   spans = addresses(syntax, written)
   var done: Size = 0
   for span in spans {
@@ -176,13 +182,9 @@ pub fn check_addresses(syntax: Syntax, written: [u8], values: [LinkValue]) fails
       any checked in spans { holds_harmlessly(written, checked, values[i]) }
     }
 
-    count = values[done..].find_where(value => not span.holds(value)) else (values.size - done)
-    if count == 0 { continue }
-    check_link(
-      written[span.start..span.end],
-      values[done..done + count].map(value => span.within(value)),
-    )
-    done += count
+    held = span.first_values(values[done..])
+    if not held.is_empty() { check_link(written[span.start..span.end], held) }
+    done += held.size
   }
 
   // Only an empty value can be outside every address, by what the template put after it.
@@ -191,7 +193,22 @@ pub fn check_addresses(syntax: Syntax, written: [u8], values: [LinkValue]) fails
   }
 }
 
-// Counts a value's position from the start of the address.
-fn Span.within(self, value: LinkValue) -> LinkValue {
-  LinkValue { ..value, start: value.start - @start, end: value.end - @start }
+fn check_ping_hosts(written: [u8], values: [LinkValue]) fails Refusal {
+  filled = values.filter(value => value.start < value.end)
+  var done: Size = 0
+  for span in addresses(:ping, written) {
+    held = span.first_values(filled[done..])
+    check_host(written[span.start..span.end], held)
+    done += held.size
+  }
+}
+
+// The first of the values, as many as the address holds, with positions counted from its start.
+fn Span.first_values(self, values: [LinkValue]) -> List<LinkValue> {
+  count = values.find_where(value => not @holds(value)) else values.size
+  values[..count].map(value => LinkValue {
+    ..value,
+    start: value.start - @start,
+    end: value.end - @start,
+  })
 }

@@ -112,7 +112,7 @@ pub fn Tracker.read_value(edit self, value: [u8]) -> (Place, List<u8>) fails Ref
   place = @place()
   if @mode is :quoted_value(_) {
     if @attribute == "content" and @http_equiv is none { @has_early_content = true }
-    if @syntax() is not :link {
+    if not @syntax().is_one_link {
       cursor = @cursor_at_end()
       cursor.check_value(place, value)
       @cursor = cursor
@@ -387,6 +387,7 @@ fn Tracker.syntax(self) -> Syntax {
   claim if @attribute is "href" | "xlink:href" | "src" | "action" | "formaction" { result is :link }
 
   match @attribute {
+    "ping" => :ping
     "srcset" | "imagesrcset" => :srcset
     "content" if @is_refresh() => :refresh
     else => :link
@@ -401,7 +402,7 @@ fn Tracker.cursor_at_end(self) -> Cursor {
 
 fn Tracker.place_in_attribute(self) -> Place {
   if @is_in_http_equiv() { fail Refusal.in_http_equiv }
-  if @syntax() is not :link { return @cursor_at_end().place(@link_values) }
+  if not @syntax().is_one_link { return @cursor_at_end().place(@link_values) }
   match attribute_kind(@tag, @attribute) {
     :plain => :attribute
     :link => if @link_values.is_empty() and @recent.all(is_space) {
