@@ -1,20 +1,11 @@
 # Notes
 
 ## Open questions about the spec
-- **What is "one level" up when the direct layout doesn't define the block?** That layout's version
-  is then the one that it inherits, so `{% parent %}` gives the nearest version above. It never
-  skips a version.
-- **What happens to a value that isn't in text, an attribute or a link,** such as one in a script,
-  a style or a comment? No escape is right for all of those, so the page is refused.
-- **What happens to a `javascript:` link in the data?** The page is refused. Putting a dead link in
-  its place would let the page be published with nobody noticing.
-- **May data ever be inserted as HTML?** No. The spec says that it can never open a tag, so there
-  is no "raw" or "safe" switch.
-- **What happens where browsers may disagree about the markup?** No value may follow it, anywhere in
-  the page. That refuses a few pages which would have been harmless. The cases are listed below.
-- **Should rule 9 cover a host's last dot, or a mail address?** Data can still change the site
-  in `https://a.test{{ rest }}./`, since the template puts a dot later in the host, and the domain in
+- **Should rule 9 cover a host's last dot, or a mail address?** Data can still change the site in
+  `https://a.test{{ rest }}./`, since the template puts a dot later in the host, and the domain in
   `mailto:ann@a.test{{ rest }}`, since a `mailto:` link has no host.
+- **Should rule 8 cover a value after a template's bare CR, or after `<pre></>`?** A browser loses
+  the value's line feed there too. It isn't directly after a start tag, so none is added.
 
 ## Rules that must always hold
 1. My data can never open a tag, close one, or get out of the attribute that I put it in.
@@ -33,6 +24,7 @@
 - These are errors: a top-level block that no layout above has, two blocks with one name in a
   template, `parent` with no version above, a fragment for a slot that the component doesn't have,
   and a slot that is filled twice.
+- `parent` gives the nearest version above, even if the direct layout doesn't define the block.
 - Every version of a block sees the variables of the place where the layout shows it.
 - A component can extend a layout and use itself. Its blocks are separate from the page's.
 - Blocks, `parent` and slots inside a fragment belong to the fragment's author.
@@ -42,6 +34,7 @@
 - Only text, numbers, true and false can be printed, and only a list can be looped over.
 - A number is printed as it was written, and compared by its value.
 - A string in a template has no escapes of its own, and is escaped in the page like any data.
+- A value in code, in an unsafe link or after disputed markup refuses the page. Data is never HTML.
 - A value can't directly follow an unfinished `&…`, which it could turn into a character reference.
 - A value is also refused in `style`, `srcdoc` and any attribute that begins with `on`, in what
   SVG's `<set>` and `<animate>` assign, and inside `<iframe>`, `<noembed>`, `<noframes>`,

@@ -5,6 +5,7 @@ fn escaped_text(place: Place, value: Str) -> Text { escape(place, value).utf8_lo
 test escaped_text {
   :text, `<b>"Tom" & 'Jo'</b>`                  => "&lt;b&gt;&quot;Tom&quot; &amp; &#39;Jo&#39;&lt;/b&gt;"
   :text, "&amp; café"                           => "&amp;amp; café"
+  :text, "\r\u{0}"                              => "\r\u{0}"
   :attribute, `" onclick="x`                    => "&quot; onclick=&quot;x"
   :attribute, "\u{1b}$B"                        => "&#27;$B"
   :whole_link, "https://a.test/x y?b=1&c=é#top" => "https://a.test/x%20y?b=1&amp;c=%C3%A9#top"

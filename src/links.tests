@@ -38,6 +38,12 @@ test "every kind of link takes an address, and refuses a script" {
   expect shown("<{link}='{scheme}:f(\{\{ x }})'>", "1") == refused
 }
 
+test "data may be the whole address of a <link> or an <iframe>" {
+  template = each(`<link rel=stylesheet href="$">`, `<iframe src="$"></iframe>`)
+  expect shown(template.replace("$", `{{ x }}`), "https://b.test/a")
+    == template.replace("$", "https://b.test/a")
+}
+
 test "data can't choose which code is loaded, but can go in its query" {
   link = one_of(script_links)
   tag = link.cut(' ').0

@@ -54,6 +54,22 @@ test "a mistake in a template writes nothing" with scenarios {
   })
 }
 
+test "a value that would steer a link or run as code is refused, with its line" with scenarios {
+  (tag, value) = each(
+    (`<img srcset="{{ p }}">`, "a.png 1x, b.png 2x"),
+    (`<meta http-equiv="refresh" content="0;url={{ p }}">`, "javascript:alert(1)"),
+    (`<a href="https://a.test{{ p }}">x</a>`, ".b.test"),
+    (`<div x-data="{n: '{{ p }}'}"></div>`, "'+alert(1)+'"),
+  )
+  with_site(() => {
+    scenarios.write_file("site/a.html", "<p>Cats</p>\n{tag}\n")
+    scenarios.write_file("d.json", "\{\"p\": \"{value}\"}")
+    outcome = run_command("render site a.html --data d.json")
+    expect outcome.exit_code == 1 and outcome.stdout == ""
+    expect outcome.stderr.starts_with("stencil: a.html:2: a value can't")
+  })
+}
+
 test "inputs that can't be used, and output that can't be saved" with scenarios {
   with_site(() => {
     expect run_command("render site gone.html")
