@@ -48,7 +48,8 @@
     `<annotation-xml>`, or HTML other than plain text markup, links and simple controls;
   - a `<frameset>`, a `<col>` that may begin a `<template>`, or SVG, MathML or a `<template>` in a
     `<select>`.
-- In those places, a `<pre>`, `<textarea>` or `<listing>` gets the extra line feed as if it were HTML.
+- Where it isn't certain that a `<pre>`, `<textarea>` or `<listing>` is read as HTML, a value still
+  gets the extra line feed.
 - In the address of a `<script>`, `<base>`, `<embed>` or `<object>`, a value has to follow a `?`.
 - A template may write any scheme itself, but no value can be in a `javascript:`, `vbscript:` or
   `data:` link.
@@ -62,7 +63,8 @@
 - In a `srcset`, `{{ a }},{{ b }}` is one address, since a browser needs whitespace to end one. An
   empty value can't leave a comma at either end of an address, as in `/w_9,{{ name }} 2x`.
 - An empty value can't be a refresh's delay. Only a `url=` that comes before the address counts, so a
-  value is refused in `0;/go?url={{ to }}`. Outside a `<meta>`, `http-equiv` is an ordinary attribute.
+  value is refused in `0;/go?url={{ to }}`. Outside a `<meta>`, `http-equiv` is an ordinary
+  attribute.
 - Data may be the whole address of a `<link>` or an `<iframe>`.
 - A page can't end inside a tag, a comment, a script, a style, a title or a textarea. Nothing
   ends a `<plaintext>`, so a page can't have one.

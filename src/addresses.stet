@@ -124,7 +124,7 @@ fn is_list(value: [u8]) -> Bool {
 // Where an address is in its attribute.
 data Span { start: Size, end: Size }
 
-// Leaves out an address that may hold no value.
+// A refresh's address only counts if it follows `url=` with no quote.
 fn addresses(syntax: Syntax, written: [u8]) -> List<Span> {
   var cursor = Cursor.new(syntax), spans = List<Span>(), start: Size = 0
   while cursor.at < written.size {
@@ -162,12 +162,11 @@ pub spec fn are_harmless(syntax: Syntax, written: [u8], values: [LinkValue]) -> 
 }
 
 spec fn holds_harmlessly(written: [u8], span: Span, value: LinkValue) -> Bool {
-  span.holds(value)
-    and span.start <= span.end <= written.size
+  span.start <= value.start <= value.end <= span.end <= written.size
     and is_harmless(written[span.start..span.end])
 }
 
-fn Span.holds(self, value: LinkValue) -> Bool { @start <= value.start and value.end <= @end }
+fn Span.holds(self, value: LinkValue) -> Bool { @start <= value.start <= value.end <= @end }
 
 // Judges each address that holds a value, once the attribute has ended.
 pub fn check_addresses(syntax: Syntax, written: [u8], values: [LinkValue]) fails Refusal {

@@ -99,6 +99,9 @@ spec fn spelling(place: Place, byte: u8) -> [u8] {
 pub spec fn escaped(place: Place, value: [u8]) -> [u8] {
   claim result.is_empty() == value.is_empty()
   claim every byte in result { not is_markup(byte) }
+  claim if place is :link_part {
+    every byte in result { byte is not ':' | '/' | '\\' | '?' | '#' | '&' | '=' | '@' }
+  }
 
   if place is :first_text and value is ['\n' | '\r', ..] { return ['\n'] + spelled(place, value) }
   spelled(place, value)
