@@ -1,11 +1,9 @@
 # Notes
 
 ## Open questions about the spec
-- **Should rule 9 cover a host's last dot, or a mail address?** Data can still change the site in
-  `https://a.test{{ rest }}./`, since the template puts a dot later in the host, and the domain in
-  `mailto:ann@a.test{{ rest }}`, since a `mailto:` link has no host.
-- **Should rule 8 cover a value after a template's bare CR, or after `<pre></>`?** A browser loses
-  the value's line feed there too. It isn't directly after a start tag, so none is added.
+- **Should `--page` work while another page's template is missing or can't be parsed?** It doesn't,
+  since every template that is named is read and checked. A mistake that only shows when another
+  page is rendered doesn't stop it.
 
 ## Rules that must always hold
 1. My data can never open a tag, close one, or get out of the attribute that I put it in.
@@ -15,9 +13,15 @@
 4. The most specific override of a block wins, and `{% parent %}` goes up exactly one level.
 5. A fragment that I pass to a component sees my variables, and never the component's.
 6. Every part of the page is traced to the template line that produced it.
-7. If anything is wrong, no page is written, and the one that I had is left as it was.
-8. A line break that begins my data reaches the reader.
-9. My data can't add a picture to a `srcset`, or lengthen a host that I finished.
+7. If anything is wrong, no page is written, and the one that I had is left as it was. Only a write
+   that fails partway through a build can leave some pages new, and then each is whole, old or new.
+8. A line break that begins my data reaches the reader, unless I put the value directly after a bare
+   CR, or put `</>` between it and a start tag such as `<pre>`.
+9. My data can't add a picture to a `srcset`, or lengthen a host that I finished. A host isn't
+   finished if I put a dot later in it, even as its last character, and a `mailto:` link has no host.
+10. My data can never put a page outside DIR, or on top of another page of the plan.
+11. If the plan or any page has a mistake, no file or folder is made or changed.
+12. A built page is exactly what `render --page` prints.
 
 ## Other rules that a user would notice
 - Every template that is named is read and checked, even in a branch that isn't taken.
@@ -69,7 +73,18 @@
 - A page can't end inside a tag, a comment, a script, a style, a title or a textarea. Nothing
   ends a `<plaintext>`, so a page can't have one.
 - A template's name can't have `.` or `..` as a part, or follow a link out of the folder.
-- `--out` can't be the data file or a template that the page uses.
+- `render --out` can't be the data file or a template that the page uses. With `--page`, and for a
+  built page, that goes for the plan and every template that it leads to, reached or not.
 - A byte-order mark at the start of a template is dropped.
 - To keep within the stack, tags and expressions nest 200 deep in a template, data 1,000 deep, and
   rendering 3,000 tags deep. Anything deeper is an error.
+- A plan can't have `verbatim`, even in a path. Its whitespace is spaces, tabs and line breaks.
+- A value's own spaces stay in a path, even at either end. A string in `{{ … }}` is a value too.
+- A refused value names its own line. A refused path or a clash names the line of the `page` tag.
+- A `page` tag's argument hides the data's field even if its value is missing.
+- `--page` has to match a path exactly, capitals included.
+- A message shows ten of a page's `via` lines at most, and then all of the plan's.
+- `build` refuses a page that is one of its inputs even if the contents are the same, and a pipe or a
+  device where a page goes. The first page with something in its way decides the exit code.
+- DIR itself may be a symbolic link. Two builds into one DIR take turns.
+- `build` prints its lines once every page is saved, so a build that fails prints none.
