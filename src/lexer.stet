@@ -129,7 +129,7 @@ fn Lexer.is_alone_on_line(self, start: Size) -> Bool {
     and after.bytes is [] | ['\n', ..] | ['\r', '\n', ..]
 }
 
-fn without_trailing(text: Str, set: AsciiSet) -> Str {
+pub fn without_trailing(text: Str, set: AsciiSet) -> Str {
   from text
 
   last = text.bytes.find_last_where(byte => not set.has(byte)) else return ""
