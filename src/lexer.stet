@@ -17,6 +17,7 @@ pub type Kind =
   | parent_tag
   | component_tag(name: Text, Arguments)
   | slot_tag(name: Text)
+  | page_tag(template: Text, Arguments)
   | closer(Closer)
 
 pub type Arguments = Map<Text, Expression>
@@ -45,16 +46,26 @@ table hides_its_line(markup: Markup) -> Bool {
   else                            => true
 }
 
-pub fn tokenize(name: Str, text: Str) -> List<Token> fails Problem {
+// A plan is written like a template, but with another set of tags.
+pub type Dialect = template | plan
+
+table has_tag(dialect: Dialect, word: Str) -> Bool {
+  :template | "page" => false
+  :plan     | "extends" or "block" or "parent" or "component" or "slot" or "verbatim" => false
+  _         | _      => true
+}
+
+pub fn tokenize(name: Str, text: Str, dialect: Dialect) -> List<Token> fails Problem {
   template = Frozen.of(copy name)
   source = text.trim_prefix("\u{feff}")
-  var lexer = Lexer { template, input: scan.new(source), lines: LineIndex.new(source) }
+  var lexer = Lexer { template, dialect, input: scan.new(source), lines: LineIndex.new(source) }
   lexer.read_all() catch e { fail Source { template, line: e.line }.problem(e.message) }
   take lexer.tokens
 }
 
 type Lexer {
   template: Frozen<Text>,
+  dialect: Dialect,
   input: Scanner,
   lines: LineIndex,
   tokens: List<Token> = [],
@@ -97,7 +108,7 @@ fn Lexer.is_at_markup(self) -> Bool {
 // Reads a tag or a comment, and adds it after the text that began at `text_start`.
 fn Lexer.read_markup(edit self, text_start: Size) {
   start = @input.offset()
-  markup = parse_markup(edit @input)
+  markup = parse_markup(edit @input, @dialect)
   written = @input.text_since(start)
 
   var text = @input.text[text_start..start]
@@ -154,7 +165,7 @@ fn Lexer.add(edit self, offset: Size, take kind: Kind) {
   @tokens.push(Token { source: Source { template: @template, line: @lines.line_at(offset) }, kind })
 }
 
-fn parse_markup(edit input: Scanner) -> Markup {
+fn parse_markup(edit input: Scanner, dialect: Dialect) -> Markup {
   start = input.offset()
   if input.eat("\{#") {
     _ = input.eat_until_text("#}")
@@ -168,7 +179,7 @@ fn parse_markup(edit input: Scanner) -> Markup {
   markup: Markup = if is_print {
     :token(:print(parse_expression(edit input)))
   } else {
-    parse_tag(edit input)
+    parse_tag(edit input, dialect)
   }
 
   end = if is_print { "}}" } else { "%}" }
@@ -176,8 +187,12 @@ fn parse_markup(edit input: Scanner) -> Markup {
   markup
 }
 
-fn parse_tag(edit input: Scanner) -> Markup {
+fn parse_tag(edit input: Scanner, dialect: Dialect) -> Markup {
   word = input.eat_word(name_bytes)
+  if not has_tag(dialect, word) {
+    fail input.error("a {dialect.name} can't have the tag `{word}`")
+  }
+
   kind: Kind = match word {
     "if" => :if_tag(parse_expression(edit input))
     "elif" => :closer(:elif_tag(parse_expression(edit input)))
@@ -186,10 +201,12 @@ fn parse_tag(edit input: Scanner) -> Markup {
     "extends" => :extends_tag(parse_string(edit input))
     "block" => :block_tag(parse_name(edit input))
     "parent" => :parent_tag
-    "component" => parse_component(edit input)
+    "component" =>
+      :component_tag(parse_string(edit input), parse_arguments(edit input, has_slots: true))
     "fill" => :closer(:fill_tag(parse_name(edit input)))
     "slot" => :slot_tag(if is_at_name(edit input) { parse_name(edit input) } else { default_slot })
-    "endif" | "endfor" | "endblock" | "endcomponent" | "endfill" | "endslot" =>
+    "page" => :page_tag(parse_string(edit input), parse_arguments(edit input, has_slots: false))
+    "endif" | "endfor" | "endblock" | "endcomponent" | "endfill" | "endslot" | "endpage" =>
       :closer(:end_tag(word.trim_prefix("end")))
     "verbatim" => return :verbatim
     "endverbatim" => return :end_verbatim
@@ -210,12 +227,11 @@ fn parse_for(edit input: Scanner) -> Kind {
   :for_tag(name, parse_expression(edit input))
 }
 
-fn parse_component(edit input: Scanner) -> Kind {
-  component = parse_string(edit input)
+fn parse_arguments(edit input: Scanner, has_slots: Bool) -> Arguments {
   var arguments = Arguments()
   while is_at_name(edit input) {
     name = parse_variable_name(edit input)
-    if name == "filled" {
+    if has_slots and name == "filled" {
       fail input.error("`filled` is taken: it says which slots are filled")
     }
 
@@ -224,7 +240,7 @@ fn parse_component(edit input: Scanner) -> Kind {
     arguments[name] = parse_expression(edit input)
   }
 
-  :component_tag(component, arguments)
+  arguments
 }
 
 fn is_at_name(edit input: Scanner) -> Bool {

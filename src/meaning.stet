@@ -52,6 +52,7 @@ spec fn Setting.node(self, node: Node) -> [Input] fails Mistake {
     :parent => @parent(origin)
     :component(call) => @component(call, origin)
     :slot(name, fallback) => @slot(name, fallback, origin)
+    :page(_) => fail Mistake {}
   }
 }
 

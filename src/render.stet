@@ -88,6 +88,7 @@ fn Renderer.node(edit self, node: Node, scope: Scope) {
     :parent => @parent(origin, scope)
     :component(call) => @component(call, origin, scope)
     :slot(name, fallback) => @slot(name, fallback, origin, scope)
+    :page(_) => panic("the lexer only allows `page` in a plan")
   }
 }
 

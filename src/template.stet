@@ -1,6 +1,6 @@
-// A parsed template: its tokens, nested into a tree.
+// A parsed template or plan: its tokens, nested into a tree.
 import ./expression { Expression }
-import ./lexer { Arguments, Kind, Token, default_slot, tokenize, whitespace }
+import ./lexer { Arguments, Dialect, Kind, Token, default_slot, tokenize, whitespace }
 import ./origin { Problem, Source }
 
 pub data Node { source: Source, action: Action }
@@ -14,6 +14,7 @@ pub type Action =
   | parent
   | component(Call)
   | slot(name: Text, fallback: List<Node>)
+  | page(PageTag)
 
 pub data Branch { source: Source, condition: Expression, body: List<Node> }
 pub data Loop { name: Text, items: Expression, body: List<Node>, if_empty: List<Node> }
@@ -22,6 +23,9 @@ pub data Loop { name: Text, items: Expression, body: List<Node>, if_empty: List<
 pub data Call { component: Reference, arguments: Arguments, fragments: Fragments }
 pub type Fragments = Frozen<Map<Text, Fragment>>
 pub data Fragment { source: Source, body: List<Node> }
+
+// A plan's request for a page.
+pub data PageTag { template: Reference, arguments: Arguments, path: List<Node> }
 
 // A tag's mention of another template.
 pub data Reference { source: Source, name: Text }
@@ -32,10 +36,16 @@ pub data Template {
   blocks: Map<Text, List<Node>> = Map(),  // the body of every block, however deeply it's nested
   slots: Set<Text> = Set(),
   calls: List<Call> = [],
+  pages: List<Reference> = [],  // the templates that a plan names
 }
 
-pub fn Template.parse(name: Str, text: Str) -> Template fails Problem {
-  var parser = Parser { reversed_tokens: tokenize(name, text) }
+pub fn Template.parse(name: Str, text: Str, dialect: Dialect = :template) -> Template
+    fails Problem {
+  var parser = Parser {
+    reversed_tokens: tokenize(name, text, dialect),
+    is_between_pages: dialect is :plan,
+  }
+
   parser.reversed_tokens.reverse()
   layout = parser.layout()
   body = parser.body()
@@ -53,7 +63,7 @@ pub fn Template.parse(name: Str, text: Str) -> Template fails Problem {
 }
 
 pub fn Template.references(self) -> List<Reference> {
-  var references = @calls.map(call => call.component)
+  var references = @calls.map(call => call.component) + @pages
   if @layout is some(layout) { references.push(layout) }
   references
 }
@@ -69,6 +79,7 @@ type Parser {
   reversed_tokens: List<Token>,
   template: Template = Template {},  // what has been found so far
   open_blocks: Size = 0,
+  is_between_pages: Bool,  // in a plan, and outside its paths
 }
 
 // Takes the `extends` tag, if only whitespace comes before it.
@@ -91,7 +102,12 @@ fn Parser.body(edit self) -> List<Node> fails Problem {
       fail source.problem("the tags here are nested too deeply")
     }
 
-    nodes.push(Node { source, action })
+    node = Node { source, action }
+    if @is_between_pages and node.action is :text(_) | :print(_) and not node.is_whitespace() {
+      fail source.problem("a plan can only have text or a value inside a `page`")
+    }
+
+    nodes.push(node)
   }
 
   nodes
@@ -114,6 +130,7 @@ fn Parser.action(edit self, source: Source, take kind: Kind) -> Action {
     :parent_tag => :parent
     :component_tag(name, arguments) => @call(Reference { source, name }, arguments)
     :slot_tag(name) => @slot(source, name)
+    :page_tag(name, arguments) => @page(Reference { source, name }, arguments)
     :closer(_) => panic("`body` stops before a closing tag")
   }
 }
@@ -172,6 +189,19 @@ fn Parser.slot(edit self, start: Source, take name: Text) -> Action {
   fallback = @body()
   @end(start, "slot")
   :slot(name, fallback)
+}
+
+fn Parser.page(edit self, take template: Reference, take arguments: Arguments) -> Action {
+  if not @is_between_pages {
+    fail template.source.problem("a `page` can't be inside another")
+  }
+
+  @template.pages.push(template)
+  @is_between_pages = false
+  path = @body()
+  @is_between_pages = true
+  @end(template.source, "page")
+  :page(PageTag { template, arguments, path })
 }
 
 // Reads the `else` part, if there is one, and the end of the tag that was opened at `start`.
