@@ -181,11 +181,7 @@ fn Renderer.choose(edit self, branches: [Branch], otherwise: [Node], scope: Scop
 fn Renderer.repeat(edit self, repeated: Loop, origin: Origin, scope: Scope) {
   claim if succeeds { @added(old self, @at(scope).repetition(repeated, origin)) }
 
-  value = scope.evaluate(origin.source, repeated.items)
-  :list(items) = value else fail origin.problem(
-    "can't loop over `{repeated.items.written}`, which is {describe(value)}"
-  )
-
+  items = loop_items(repeated, scope.variables, origin)
   if items.value.is_empty() { @body(repeated.if_empty, scope) }
   spec before = self
   for index in 0..items.value.size {
@@ -197,7 +193,14 @@ fn Renderer.repeat(edit self, repeated: Loop, origin: Origin, scope: Scope) {
   }
 }
 
-fn item_variables(outer: Variables, name: Str, items: [Value], index: Size) -> Variables {
+pub fn loop_items(repeated: Loop, variables: Variables, origin: Origin) -> Frozen<List<Value>>
+    fails Problem {
+  value = repeated.items.evaluate(variables) catch e { fail origin.problem(e.message) }
+  if value is :list(items) { return items }
+  fail origin.problem("can't loop over `{repeated.items.written}`, which is {describe(value)}")
+}
+
+pub fn item_variables(outer: Variables, name: Str, items: [Value], index: Size) -> Variables {
   require index < items.size
   claim name == "loop" or identical(result.value_of(name), items[index])
   claim every other: Text {
