@@ -1,4 +1,5 @@
 // Follows a plan to the pages that it asks for.
+import ./clash { covers, find_clash }
 import ./origin { Origin, Problem, Trail }
 import ./page_path { PagePath, PathDraft }
 import ./render { item_variables, loop_items }
@@ -10,6 +11,10 @@ pub data Entry { path: PagePath, template: Text, variables: Variables, origin: O
 
 // The entries are in the plan's order.
 pub type Plan { pub readonly entries: List<Entry> }
+  // No page is on top of another, or where another needs a folder.
+  claim every i, first in @entries {
+    every j, second in @entries { i == j or not covers(first.path, second.path) }
+  }
 
 pub fn Plan.follow(parsed: Template, data: Variables) -> Plan fails Problem {
   var entries = List<Entry>()
@@ -24,7 +29,19 @@ pub fn Plan.follow(parsed: Template, data: Variables) -> Plan fails Problem {
     }
   })
 
+  if find_clash(entries.map(entry => entry.path)) is some((earlier, later)) {
+    fail entries[later].origin.source.problem(
+      "two pages clash:{entries[earlier].story()}{entries[later].story()}"
+    )
+  }
+
   Plan { entries }
+}
+
+fn Entry.story(self) -> Text {
+  var story = "\n  \"{@path.text}\" at {@origin.source.text()}"
+  for step in @origin.steps() { story.add("\n    {step}") }
+  story
 }
 
 // Carries out each `if` and `for`, and visits every other node that is reached.

@@ -52,3 +52,19 @@ test "a refusal or a mistake names its line and its loop items" {
   expect paths_of(["", `{% page "a" x=tags ~ 1 %}a{% endpage %}`])
     == "plan:2: can't print `tags`, which is a list"
 }
+
+test "a clash gives both paths, each with its line and its loop items" {
+  expect paths_of([
+    `{% for tag in tags %}`,
+    page(`{{ tag }}/index`),
+    `{% endfor %}{% for p in posts %}{% if loop.first %}`,
+    page("Y"),
+    `{% endif %}{% endfor %}`,
+  ]) == """
+    plan:4: two pages clash:
+      "y/index" at plan:2
+        via item 2 of tags at plan:1
+      "Y" at plan:4
+        via item 1 of posts at plan:3
+    """
+}
