@@ -1,7 +1,7 @@
 // The templates that a page needs, read and checked against each other before any is rendered.
 import ./lineage { Lineage }
 import ./origin { Problem }
-import ./template { Call, Template }
+import ./template { Call, Reference, Template }
 
 pub data Unreadable { name: Text, reason: Text }
 
@@ -15,16 +15,36 @@ pub type Library { lineages: Map<Text, Frozen<Lineage>> }
 // the page itself, since any other name is a mistake in the template that has it.
 pub fn Library.load(page_name: Str, read: fn(Str) -> Text fails Unreadable) -> Library
     fails Problem | Unreadable {
-  // Each name leads to the template that was read for it, and then to that one's layouts in order.
   claim if succeeds {
-    any read_all(_, _) returned templates {
-      every name, lineage in result.lineages {
-        templates.has(name) and is_lineage_of(lineage.value, templates[name], templates)
-      }
-    }
+    any read_all(_, _, _) returned templates { result.is_made_of(templates) }
   }
 
-  templates = read_all(page_name, read)
+  page = Frozen.of(Template.parse(page_name, read(page_name)))
+  var known = Templates()
+  known[page_name] = page
+  Library.link(read_all(known, page.references(), read))
+}
+
+// Like `load`, for all the templates that a plan names.
+pub fn Library.load_all(pages: [Reference], read: fn(Str) -> Text fails Unreadable) -> Library
+    fails Problem {
+  claim if succeeds {
+    any read_all(_, _, _) returned templates { result.is_made_of(templates) }
+  }
+
+  Library.link(read_all(Templates(), pages.reversed(), read))
+}
+
+// Whether each name leads to the template that was read for it, and then to its layouts in order.
+spec fn Library.is_made_of(self, templates: Templates) -> Bool {
+  every name, lineage in @lineages {
+    templates.has(name) and is_lineage_of(lineage.value, templates[name], templates)
+  }
+}
+
+fn Library.link(templates: Templates) -> Library fails Problem {
+  claim if succeeds { result.is_made_of(templates) }
+
   var library = Library { lineages: Map() }
   for name, template in templates {
     lineage = lineage_of(template, templates)
@@ -49,10 +69,12 @@ pub fn Library.lineage(self, name: Str) -> Frozen<Lineage> {
   @lineages.get(name) else panic("`load` reads every template that is named")
 }
 
-fn read_all(page_name: Str, read: fn(Str) -> Text fails Unreadable) -> Templates {
-  page = Template.parse(page_name, read(page_name))
-  var templates = Templates(), wanted = page.references()
-  templates[page_name] = Frozen.of(page)
+// Adds the wanted templates, from the last, and all that they lead to.
+fn read_all(
+  take templates: Templates,
+  take wanted: List<Reference>,
+  read: fn(Str) -> Text fails Unreadable,
+) -> Templates fails Problem {
   while wanted.pop() is some(reference) {
     if templates.has(reference.name) { continue }
     text = read(reference.name) catch e { fail reference.source.problem(e.text()) }

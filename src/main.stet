@@ -1,11 +1,14 @@
 // The command line and the files. No other module uses a port.
 import cli
 import io
+import system
 import ./explain { Selection, explain }
 import ./library { Library, Unreadable }
 import ./origin { Problem }
 import ./page { Page }
+import ./page_path { PagePath }
 import ./render { render }
+import ./site { Site }
 import ./value { Variables }
 
 // Renders HTML pages from templates and a JSON file. PAGE is the name of a template in FOLDER.
@@ -20,18 +23,23 @@ type Command =
 
 data RenderOptions {
   out: cli.File?,  // save the page here instead of printing it
+  page: Text?,     // take PAGE as a plan, and write its page that has this path
 }
 
 data ExplainOptions {
   at: Position?,  // explain just this line or character of the page
   find: Text?,    // explain just the places where the page has this text
+  page: Text?,    // take PAGE as a plan, and explain its page that has this path
 } where at is none or find is none, "give --at or --find, but not both"
 
 type Position = Text where Selection.parse_position(it) is not none, "must be LINE or LINE:COLUMN"
 
 Options is cli.Cli { data as "-d --data FILE", command as "COMMAND" }
-RenderOptions is cli.Cli { out as "-o --out FILE" }
-ExplainOptions is cli.Cli { at as "--at POSITION", find as "--find TEXT" }
+RenderOptions is cli.Cli { out as "-o --out FILE", page as "--page PATH" }
+
+ExplainOptions is cli.Cli {
+  at as "--at POSITION", find as "--find TEXT", page as "--page PATH"
+}
 
 fn ExplainOptions.selection(self) -> Selection {
   if @at is some(position) {
@@ -51,7 +59,13 @@ data Failure { exit: Exit, message: Text }
 
 fn main() -> u8 {
   options = cli.read<Options>("stencil") catch e { return cli.report(e) }
-  run(options) catch failure {
+  run(options) catch e {
+    failure = match e {
+      Failure(known) => known
+      Problem(problem) => Failure { exit: :bad_template, message: problem.text() }
+      Unreadable(page) => Failure { exit: :bad_input, message: page.text() }
+    }
+
     io.print_error("stencil: {failure.message}")
     return failure.exit.code
   }
@@ -59,26 +73,26 @@ fn main() -> u8 {
   0
 }
 
-fn run(options: Options) fails Failure {
+fn run(options: Options) fails Failure | Problem | Unreadable {
   // Nothing is written unless the whole page has been rendered.
   claim before io.save_or_print(_, _) { render returned _ }
 
   // What is written is the rendered page itself, or an explanation.
   claim before write(_, bytes) {
     options.command is :explain(_, _, _)
-      or any render(_, _, _) returned page { bytes == page.bytes }
+      or any render(_, _, _, _) returned page { bytes == page.bytes }
   }
 
   claim never uses files except [files.read, io.save_or_print]
 
   match options.command {
-    :render(folder, name, RenderOptions { out }) => {
-      (library, page) = build(folder.path(), name, options.data)
-      if out is some(file) { check_not_input(file, folder.path(), library, options.data) }
+    :render(folder, name, RenderOptions { out, page: path }) => {
+      (sources, page) = one_page(folder.path(), name, path, options.data)
+      if out is some(file) { check_not_input(file, folder.path(), sources, options.data) }
       write(out, page.bytes)
     }
     :explain(folder, name, explain_options) => {
-      (_, page) = build(folder.path(), name, options.data)
+      (_, page) = one_page(folder.path(), name, explain_options.page, options.data)
       report = explain(page, explain_options.selection()) catch e {
         fail Failure { exit: :bad_input, message: e.message }
       }
@@ -88,21 +102,26 @@ fn run(options: Options) fails Failure {
   }
 }
 
-fn build(folder: Path, page_name: Str, data: cli.File?) -> (Library, Page) fails Failure {
-  variables = if data is some(file) { read_data(file) } else { Variables(Map()) }
-  {
-    library = Library.load(page_name, name => read_template(folder, name))
-    page = render(library, page_name, variables)
-    (library, page)
-  } catch e {
-    fail match e {
-      Problem(problem) => Failure { exit: :bad_template, message: problem.text() }
-      Unreadable(page) => Failure { exit: :bad_input, message: page.text() }
-    }
+// Renders a template, or with `path` a page of a plan. It also returns the names that were read.
+fn one_page(folder: Path, name: Str, path: Text?, data: cli.File?) -> (List<Text>, Page) {
+  variables = read_data(data)
+  wanted = path else {
+    library = Library.load(name, source => read_template(folder, source))
+    return (library.names(), render(library, name, variables))
   }
+
+  site = Site.load(name, variables, source => read_template(folder, source))
+  found = site.plan.entries.first_where(entry => file_name(entry.path) == wanted)
+    else fail Failure { exit: :bad_input, message: "{name} gives no page \"{wanted}\"" }
+  (site.sources(), site.page(found))
 }
 
-fn read_data(file: cli.File) -> Variables fails Failure {
+// The path as arguments and file calls spell it. There, some private-use characters stand for
+// single bytes, so without this, data that has them could name another page's file.
+fn file_name(path: PagePath) -> Text { system.decode_file_name(path.text) }
+
+fn read_data(data: cli.File?) -> Variables fails Failure {
+  file = data else return Variables(Map())
   source = io.read(file.path()) catch e { fail Failure { exit: :bad_input, message: e.unquoted() } }
   Variables.parse(source) catch e {
     fail Failure { exit: :bad_input, message: "{file.text()}: {e}" }
@@ -115,10 +134,9 @@ fn read_template(folder: Path, name: Str) -> Text fails Unreadable {
   io.read_text(path) catch e { fail Unreadable { name, reason: "{e.reason}" } }
 }
 
-fn check_not_input(out: cli.File, folder: Path, library: Library, data: cli.File?) fails Failure {
+fn check_not_input(out: cli.File, folder: Path, sources: [Text], data: cli.File?) fails Failure {
   is_input = {
-    library.names()
-        .any(name => folder.inside(name) is some(path) and io.is_same_file(out.path(), path))
+    sources.any(name => folder.inside(name) is some(path) and io.is_same_file(out.path(), path))
       or (data is some(file) and io.is_same_file(out.path(), file.path()))
   } catch e {
     fail Failure { exit: :lost_output, message: e.unquoted() }

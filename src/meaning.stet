@@ -5,13 +5,11 @@ part of render
 // A template that has one has no meaning.
 pub data Mistake {}
 
-pub spec fn meaning(library: Library, page_name: Str, variables: Variables) -> [Input]
+pub spec fn meaning(library: Library, page_name: Str, variables: Variables, trail: Trail) -> [Input]
     fails Mistake {
   if library.lineage(page_name) returns lineage {
-    return Setting { library, room: max_tag_depth, scope: Scope { lineage, variables } }.template(
-      0,
-      none,
-    )
+    scope = Scope { lineage, variables, trail }
+    return Setting { library, room: max_tag_depth, scope }.template(0, trail)
   }
 
   fail Mistake {}

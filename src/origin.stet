@@ -16,6 +16,7 @@ pub type Via =
   | component(name: Text)
   | slot(name: Text)
   | item(index: Size, list: Text)
+  | page(template: Text)
 
 fn Via.text(self) -> Text {
   match self {
@@ -25,6 +26,7 @@ fn Via.text(self) -> Text {
     :component(name) => "component \"{name}\""
     :slot(name) => "slot {name}"
     :item(index, list) => "item {index + 1} of {list}"
+    :page(template) => "page \"{template}\""
   }
 }
 
@@ -65,7 +67,20 @@ const steps_shown = 10
 pub fn Problem.text(self) -> Text {
   var text = "{@origin.source.text()}: {@message}"
   steps = @origin.steps()
-  for step in steps.first_items(steps_shown) { text.add("\n  {step}") }
-  if steps.size > steps_shown { text.add("\n  and {steps.size - steps_shown} more") }
+  in_page = @origin.steps_in_page()
+  for step in steps[..in_page].first_items(steps_shown) { text.add("\n  {step}") }
+  if in_page > steps_shown { text.add("\n  and {in_page - steps_shown} more") }
+  for step in steps[in_page..] { text.add("\n  {step}") }
   text
+}
+
+// How many steps come before the trail goes on into a plan, or ends.
+fn Origin.steps_in_page(self) -> Int {
+  var count = 0, rest = @trail
+  while rest is some(step) and step.tag is not :page(_) {
+    count += 1
+    rest = step.outer
+  }
+
+  count
 }

@@ -9,12 +9,17 @@ import ./page { Input, Page, input }
 import ./template { Branch, Call, Fragments, Loop, Node }
 import ./value { Value, Variables, describe }
 
-pub fn render(library: Library, page_name: Str, variables: Variables) -> Page fails Problem {
-  claim if succeeds { result.inputs == meaning(library, page_name, variables) }
+// `trail` is what led to the page, if a plan asked for it.
+pub fn render(library: Library, page_name: Str, variables: Variables, trail: Trail = none) -> Page
+    fails Problem {
+  claim if succeeds {
+    result.inputs == meaning(library, page_name, variables, trail)
+  }
+
   claim if succeeds { result.is_tracked() and result.has_harmless_links() }
 
   var renderer = Renderer { library, page: Page.new() }
-  renderer.template(Scope { lineage: library.lineage(page_name), variables })
+  renderer.template(Scope { lineage: library.lineage(page_name), variables, trail })
   renderer.page.check_end()
   take renderer.page
 }
