@@ -1,5 +1,8 @@
 // The command line and the files. No other module uses a port.
+part build
+
 import cli
+import file_changes
 import io
 import system
 import ./explain { Selection, explain }
@@ -8,7 +11,7 @@ import ./origin { Problem }
 import ./page { Page }
 import ./page_path { PagePath }
 import ./render { render }
-import ./site { Site }
+import ./site { BuiltPage, Site }
 import ./value { Variables }
 
 // Renders HTML pages from templates and a JSON file. PAGE is the name of a template in FOLDER.
@@ -20,6 +23,7 @@ data Options {
 type Command =
   | render(folder: cli.File, page: Text, RenderOptions)    // write the page
   | explain(folder: cli.File, page: Text, ExplainOptions)  // say which template lines produce it
+  | build(folder: cli.File, plan: Text, BuildOptions)      // save every page of a plan
 
 data RenderOptions {
   out: cli.File?,  // save the page here instead of printing it
@@ -32,6 +36,10 @@ data ExplainOptions {
   page: Text?,    // take PAGE as a plan, and explain its page that has this path
 } where at is none or find is none, "give --at or --find, but not both"
 
+data BuildOptions {
+  out: cli.File,  // the folder that the pages go in
+}
+
 type Position = Text where Selection.parse_position(it) is not none, "must be LINE or LINE:COLUMN"
 
 Options is cli.Cli { data as "-d --data FILE", command as "COMMAND" }
@@ -40,6 +48,8 @@ RenderOptions is cli.Cli { out as "-o --out FILE", page as "--page PATH" }
 ExplainOptions is cli.Cli {
   at as "--at POSITION", find as "--find TEXT", page as "--page PATH"
 }
+
+BuildOptions is cli.Cli { out as "-o --out DIR" }
 
 fn ExplainOptions.selection(self) -> Selection {
   if @at is some(position) {
@@ -64,6 +74,7 @@ fn main() -> u8 {
       Failure(known) => known
       Problem(problem) => Failure { exit: :bad_template, message: problem.text() }
       Unreadable(page) => Failure { exit: :bad_input, message: page.text() }
+      io.Error(error) => Failure { exit: :lost_output, message: error.unquoted() }
     }
 
     io.print_error("stencil: {failure.message}")
@@ -73,7 +84,8 @@ fn main() -> u8 {
   0
 }
 
-fn run(options: Options) fails Failure | Problem | Unreadable {
+// It only fails with an io.Error for the output.
+fn run(options: Options) fails Failure | Problem | Unreadable | io.Error {
   // Nothing is written unless the whole page has been rendered.
   claim before io.save_or_print(_, _) { render returned _ }
 
@@ -83,13 +95,13 @@ fn run(options: Options) fails Failure | Problem | Unreadable {
       or any render(_, _, _, _) returned page { bytes == page.bytes }
   }
 
-  claim never uses files except [files.read, io.save_or_print]
+  claim never uses files except [files.read, io.save_or_print, publish]
 
   match options.command {
     :render(folder, name, RenderOptions { out, page: path }) => {
       (sources, page) = one_page(folder.path(), name, path, options.data)
       if out is some(file) { check_not_input(file, folder.path(), sources, options.data) }
-      write(out, page.bytes)
+      write(out?.path(), page.bytes)
     }
     :explain(folder, name, explain_options) => {
       (_, page) = one_page(folder.path(), name, explain_options.page, options.data)
@@ -99,6 +111,8 @@ fn run(options: Options) fails Failure | Problem | Unreadable {
 
       write(none, report)
     }
+    :build(folder, plan, BuildOptions { out }) =>
+      build(folder.path(), plan, options.data, out.path())
   }
 }
 
@@ -147,8 +161,8 @@ fn check_not_input(out: cli.File, folder: Path, sources: [Text], data: cli.File?
   }
 }
 
-fn write(out: cli.File?, bytes: [u8]) fails Failure {
-  io.save_or_print(out?.path(), add => add(bytes)) catch e {
+fn write(out: Path?, bytes: [u8]) fails Failure {
+  io.save_or_print(out, add => add(bytes)) catch e {
     fail Failure { exit: :lost_output, message: e.unquoted() }
   }
 }

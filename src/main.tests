@@ -204,3 +204,82 @@ test "a page of a plan never replaces one of the site's inputs" with scenarios {
     }
   })
 }
+
+const build_blog = "build t site.plan --data d.json --out www/site"
+const blog_paths = ["index.html", "posts/tea.html", "posts/fish & chips.html"]
+
+// Runs a command that mustn't make or change any file or folder.
+fn run_without_changes(command: Str) -> CommandResult {
+  _ = run_command("--help")  // The fake disk only lists the scene's folders after a first run.
+  before = scenarios.main_host().edit_disk(disk => (disk.files, disk.folders))
+  outcome = run_command(command)
+  expect scenarios.main_host().edit_disk(disk => (disk.files, disk.folders)) == before
+  outcome
+}
+
+test "a build saves each page as `render --page` prints it" with scenarios {
+  with_blog(() => {
+    expect run_command(build_blog) == CommandResult {
+      stdout: "wrote index.html\nwrote posts/tea.html\nwrote posts/fish & chips.html\n",
+    }
+
+    for path in blog_paths {
+      expect run_command("render t site.plan -d d.json --page '{path}'")
+        == CommandResult { stdout: try read_file("www/site/{path}") }
+    }
+  })
+}
+
+test "a second build saves only what differs, and other files stay" with scenarios {
+  with_blog(() => {
+    expect run_command(build_blog).exit_code == 0
+    write_file("www/site/posts/other.txt", "mine")
+    for link in ["/c", "/d"] {
+      write_file("d.json", blog_data(link: link))
+      expect run_command(build_blog) == CommandResult {
+        stdout: "same index.html\nsame posts/tea.html\nwrote posts/fish & chips.html\n",
+      }
+
+      expect (try read_file("www/site/posts/fish & chips.html")).contains("href=\"{link}\"")
+    }
+
+    expect read_file("www/site/posts/other.txt") == "mine"
+  })
+}
+
+test "a mistake in the last page, a refusal or a clash makes and changes nothing" with scenarios {
+  was_built = each(false, true)
+  (data, message) = each(
+    (blog_data(link: "javascript:alert(1)", title: "New home"), "posts/fish & chips.html"),
+    (blog_data(slug: "../../x", title: "New home"), "site.plan:5"),
+    (blog_data(slug: "Tea", title: "New home"), "posts/Tea.html"),
+  )
+  with_blog(() => {
+    if was_built { expect run_command(build_blog).exit_code == 0 }
+    write_file("d.json", data)
+    outcome = run_without_changes(build_blog)
+    expect outcome.exit_code == 1 and outcome.stdout == "" and outcome.stderr.contains(message)
+  })
+}
+
+test "a build needs --out, and does nothing if it reaches no page" with scenarios {
+  with_blog(() => {
+    expect run_without_changes("build t site.plan -d d.json").exit_code == 2
+    expect run_without_changes("build t gone.plan -o www").exit_code == 2
+    write_file("t/site.plan", `{% if false %}{% page "home.html" %}a{% endpage %}{% endif %}`)
+    expect run_without_changes(build_blog) == CommandResult {}
+  })
+}
+
+test "private-use characters in a path can't stand for another page's bytes" with scenarios {
+  with_blog(() => {
+    write_file("d.json", "\{\"names\": [\"é\", \"\u{10fec3}\u{10fea9}\"]}")
+    write_file("t/n", `{{ n }}`)
+    write_file(
+      "t/site.plan",
+      `{% for name in names %}{% page "n" n=loop.index %}{{ name }}{% endpage %}{% endfor %}`,
+    )
+    expect run_command(build_blog).exit_code == 0
+    expect read_file("www/site/é") == "1"
+  })
+}

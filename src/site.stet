@@ -2,6 +2,7 @@
 import ./library { Library, Unreadable }
 import ./origin { Problem }
 import ./page { Page }
+import ./page_path { PagePath }
 import ./plan { Entry, Plan }
 import ./render { render }
 import ./template { Template }
@@ -25,4 +26,18 @@ pub fn Site.page(self, entry: Entry) -> Page fails Problem {
   render(@library, entry.template, entry.variables, trail) catch problem {
     fail problem.origin.problem("{problem.message} (in the page \"{entry.path.text}\")")
   }
+}
+
+// This leaves out a page's pieces, which can take far more memory than its bytes.
+pub data BuiltPage { path: PagePath, bytes: List<u8> }
+
+pub fn Site.render_all(self) -> List<BuiltPage> fails Problem {
+  // Each page of the plan is there, in order, and is what `page` gives for it alone.
+  claim if succeeds {
+    result.size == @plan.entries.size and every i, entry in @plan.entries {
+      result[i].path == entry.path and @page(entry) returns page and result[i].bytes == page.bytes
+    }
+  }
+
+  @plan.entries.map(entry => BuiltPage { path: entry.path, bytes: @page(entry).bytes })
 }
