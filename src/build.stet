@@ -5,7 +5,18 @@ fn build(folder: Path, plan_name: Str, data: cli.File?, out: Path) {
   site = Site.load(plan_name, read_data(data), name => read_template(folder, name))
   pages = site.render_all()
   if pages.is_empty() { return }
-  io.write_stdout(publish(pages, out))
+  io.write_stdout(publish(pages, out, input_ids(folder, site.sources(), data)))
+}
+
+// What tells one file from another, whatever it's called.
+data FileId { device: Int, inode: Int }
+
+fn FileId.new(stat: io.Stat) -> FileId { FileId { device: stat.device, inode: stat.inode } }
+
+fn input_ids(folder: Path, sources: [Text], data: cli.File?) -> Set<FileId> {
+  var stats = sources.filter_map(name => io.stat(try folder.inside(name)))
+  if data is some(file) and io.stat(file.path()) is some(stat) { stats.push(stat) }
+  Set.of(stats.map(stat => FileId(stat)))
 }
 
 // How a page compares with the file at its path.
@@ -16,9 +27,10 @@ table Status | verb: Str {
 }
 
 // Saves the pages that need it, and returns a line for each page.
-fn publish(pages: [BuiltPage], out: Path) -> Text {
+fn publish(pages: [BuiltPage], out: Path, inputs: Set<FileId>) -> Text {
+  // If this makes the folder, it's empty, so nothing can be in a page's way.
   root = io.Folder.open_or_create(out)
-  statuses = pages.map(page => status_of(page, root))
+  statuses = pages.map(page => status_of(page, root, inputs))
   var report = ""
   file_changes.save_many((edit batch) => {
     for index, page in pages {
@@ -30,10 +42,34 @@ fn publish(pages: [BuiltPage], out: Path) -> Text {
   report
 }
 
-fn status_of(page: BuiltPage, root: io.Folder) -> Status {
+// Fails if the page can't go at its path.
+fn status_of(page: BuiltPage, root: io.Folder, inputs: Set<FileId>) -> Status {
   name = file_name(page.path)
-  found = root.stat(name) else return :new
+  found = existing_file(root, name) else return :new
+  if inputs.has(FileId(found)) { fail replaces_input(root.name_of(name)) }
   if found.size == page.bytes.size and root.read(name) == page.bytes { :same } else { :changed }
+}
+
+// Fails if there's anything but folders on the way to the name, or anything but a file at it.
+fn existing_file(root: io.Folder, name: Str) -> io.Stat? {
+  for at, byte in name.bytes {
+    if byte == '/' { _ = try existing(root, name[..at], :folder) }
+  }
+
+  existing(root, name, :file)
+}
+
+fn existing(root: io.Folder, name: Str, wanted: system.FileKind) -> io.Stat? {
+  found = try root.stat(name)
+  if found.kind != wanted { fail root.error(name, obstacle(found.kind, wanted)) }
+  found
+}
+
+table obstacle(found: system.FileKind, wanted: system.FileKind) -> system.FsError {
+  :link   | _       => :link
+  _       | :folder => :not_folder
+  :folder | _       => :is_folder
+  _       | _       => :not_file
 }
 
 fn stage(edit batch: file_changes.SaveBatch, page: BuiltPage, root: io.Folder) {

@@ -156,9 +156,11 @@ fn check_not_input(out: cli.File, folder: Path, sources: [Text], data: cli.File?
     fail Failure { exit: :lost_output, message: e.unquoted() }
   }
 
-  if is_input {
-    fail Failure { exit: :bad_input, message: "{out.text()} is one of the inputs" }
-  }
+  if is_input { fail replaces_input(out.text()) }
+}
+
+fn replaces_input(name: Str) -> Failure {
+  Failure { exit: :bad_input, message: "{name} is one of the inputs" }
 }
 
 fn write(out: Path?, bytes: [u8]) fails Failure {

@@ -283,3 +283,41 @@ test "private-use characters in a path can't stand for another page's bytes" wit
     expect read_file("www/site/é") == "1"
   })
 }
+
+// Makes the plan ask for the template a.html at each of these paths.
+fn write_plan(paths: [Str]) {
+  write_file("t/a.html", "<p>\{\{ 1 }}</p>\n")
+  write_file(
+    "t/site.plan",
+    paths.map(path => "\{% page 'a.html' %}{path}\{% endpage %}\n").join(""),
+  )
+}
+
+test "a build never replaces an input" with scenarios {
+  with_blog(() => {
+    write_plan(["b.html", "a.html"])
+    expect run_without_changes("build t site.plan --out t")
+      == failure(2, "t/a.html is one of the inputs")
+    for input in ["d.json", "t/site.plan", "t/base.html"] {
+      write_plan(["first", input])
+      write_file("t/a.html", `{% extends "base.html" %}`)
+      expect run_without_changes("build t site.plan -d d.json -o .")
+        == failure(2, "{input} is one of the inputs")
+    }
+  })
+}
+
+test "a file or a folder that's in the way is found before anything is written" with scenarios {
+  (existing, message) = each(
+    ("www/site/a/b/c/d", "www/site/a/b/c: it's a folder"),
+    ("www/site/a/b", "www/site/a/b: it isn't a folder"),
+    ("www/site/a", "www/site/a: it isn't a folder"),
+    ("www/site", "www/site: it isn't a folder"),
+    ("www", "www/site: it isn't a folder"),
+  )
+  with_blog(() => {
+    write_plan(["first/page", "a/b/c"])
+    write_file(existing, "mine")
+    expect run_without_changes(build_blog) == failure(3, message)
+  })
+}

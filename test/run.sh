@@ -36,5 +36,43 @@ echo secret > secret.txt
 ln -s ../secret.txt site/link.html
 expect_exit 2 "$PROGRAM" render site link.html
 
+# A build leaves a page that is already right untouched. DIR itself may be a link.
+echo '{% page "page.html" %}first{% endpage %}{% page "page.html" %}a/b{% endpage %}' > site/plan
+build() { "$PROGRAM" build site plan --data data.json --out "$1"; }
+umask 022
+expect_exit 0 build www/new
+diff expected www/new/a/b
+ls -l www/new/a/b > listed
+expect_text listed '-rw-r--r--'
+touch -t 200001010000 www/new/a/b
+ls -li www/new/a/b > listed
+ln -s www/new linked
+expect_exit 0 build linked
+expect_text out 'same a/b'
+ls -li www/new/a/b | diff listed -
+
+# Builds into the folder `blocked`, which has to fail before the first page is written.
+expect_blocked() {
+  expect_exit "$1" build blocked
+  expect_text err "$2"
+  [ ! -e blocked/first ] || { echo "a page was written despite '$2'"; exit 1; }
+  rm -r blocked
+  mkdir -p blocked/a
+}
+
+mkdir blocked elsewhere
+ln -s ../elsewhere blocked/a
+expect_blocked 3 'blocked/a: '
+ln -s ../../elsewhere/gone blocked/a/b
+expect_blocked 3 'blocked/a/b: '
+cp expected blocked/a/c
+ln -s c blocked/a/b
+expect_blocked 3 'blocked/a/b: '
+mkfifo blocked/a/b
+expect_blocked 3 'blocked/a/b: '
+ln data.json blocked/a/b
+expect_blocked 2 'blocked/a/b is one of the inputs'
+rmdir elsewhere
+
 expect_exit 0 "$PROGRAM" --help
 expect_text out usage
