@@ -4,6 +4,9 @@
 - **Should `--page` work while another page's template is missing or can't be parsed?** It doesn't,
   since every template that is named is read and checked. A mistake that only shows when another
   page is rendered doesn't stop it.
+- **Should `É` and `é` clash?** They don't, since only ASCII capitals are ignored. On a disk that takes
+  two such paths for one, as a Mac's does, rule 10 is kept by exiting with 3. If the file is new, that
+  only shows as it's written.
 
 ## Rules that must always hold
 1. My data can never open a tag, close one, or get out of the attribute that I put it in.

@@ -30,32 +30,71 @@ table Status | verb: Str {
 fn publish(pages: [BuiltPage], out: Path, inputs: Set<FileId>) -> Text {
   // If this makes the folder, it's empty, so nothing can be in a page's way.
   root = io.Folder.open_or_create(out)
-  statuses = pages.map(page => status_of(page, root, inputs))
+  _lock = root.lock()
+  var taken = Map<FileId, Text>()
+  statuses = pages.map(page => status_of(page, root, inputs, edit taken))
   var report = ""
   file_changes.save_many((edit batch) => {
     for index, page in pages {
-      if statuses[index] is not :same { stage(edit batch, page, root) }
-      report.add("{statuses[index].verb} {page.path.text}\n")
+      status = statuses[index]
+      if status is not :same { stage(edit batch, page, status, root) }
+      report.add("{status.verb} {page.path.text}\n")
     }
   })
 
+  sync_folders(pages, root)
   report
 }
 
-// Fails if the page can't go at its path.
-fn status_of(page: BuiltPage, root: io.Folder, inputs: Set<FileId>) -> Status {
+// Makes every page's name survive a power cut, even one saved by a build that was then cut short.
+fn sync_folders(pages: [BuiltPage], root: io.Folder) {
+  var folders = Set<Text>()
+  folders.add("")
+  for page in pages {
+    name = file_name(page.path)
+    for folder in folders_above(name) { folders.add(folder) }
+  }
+
+  root.sync_all(folders.keys())
+}
+
+// For a/b/c, these are a and a/b.
+fn folders_above(name: Str) -> List<Str> {
+  var folders = List<Str>()
+  for at, byte in name.bytes {
+    if byte == '/' { folders.push(name[..at]) }
+  }
+
+  folders
+}
+
+// Fails if the page can't go at its path. `taken` has the files of the pages before it.
+fn status_of(
+  page: BuiltPage,
+  root: io.Folder,
+  inputs: Set<FileId>,
+  edit taken: Map<FileId, Text>,
+) -> Status {
   name = file_name(page.path)
   found = existing_file(root, name) else return :new
   if inputs.has(FileId(found)) { fail replaces_input(root.name_of(name)) }
+
+  // Some disks take two names, such as É and é, for one. Hard links differ, since a save parts
+  // them.
+  if taken.get(FileId(found)) is some(other) and file_details.metadata_in(root, name)?.links == 1 {
+    fail Failure {
+      exit: :lost_output,
+      message: "{root.name_of(name)}: on this disk, it's also {other}",
+    }
+  }
+
+  taken[FileId(found)] = root.name_of(name)
   if found.size == page.bytes.size and root.read(name) == page.bytes { :same } else { :changed }
 }
 
 // Fails if there's anything but folders on the way to the name, or anything but a file at it.
 fn existing_file(root: io.Folder, name: Str) -> io.Stat? {
-  for at, byte in name.bytes {
-    if byte == '/' { _ = try existing(root, name[..at], :folder) }
-  }
-
+  for folder in folders_above(name) { _ = try existing(root, folder, :folder) }
   existing(root, name, :file)
 }
 
@@ -72,12 +111,13 @@ table obstacle(found: system.FileKind, wanted: system.FileKind) -> system.FsErro
   _       | _       => :not_file
 }
 
-fn stage(edit batch: file_changes.SaveBatch, page: BuiltPage, root: io.Folder) {
+fn stage(edit batch: file_changes.SaveBatch, page: BuiltPage, status: Status, root: io.Folder) {
   name = file_name(page.path)
-
-  // Syncing each folder would be slow. If a power cut loses one, the next build makes it again.
   if name.cut_last('/') is (folder, some(_)) { root.make_folders(folder, durable: false) }
-  options = file_changes.SaveOptions { mode: 0o666 }
+
+  // If a new page's name is taken by the time it's saved, that may be by another page.
+  overwrite: system.Overwrite = if status is :new { :nothing } else { :writable }
+  options = file_changes.SaveOptions { mode: 0o666, overwrite }
   root.with_parent(
     name,
     (parent, last) => batch.stage(parent, last, options, add => add(page.bytes)),

@@ -3,6 +3,7 @@ part build
 
 import cli
 import file_changes
+import file_details
 import io
 import system
 import ./explain { Selection, explain }

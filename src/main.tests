@@ -321,3 +321,51 @@ test "a file or a folder that's in the way is found before anything is written" 
     expect run_without_changes(build_blog) == failure(3, message)
   })
 }
+
+test "no page is saved over another on a disk that takes their names for one" with scenarios {
+  with_blog(() => {
+    scenarios.main_host().edit_disk(disk => { disk.ignores_case = true })
+    write_file("t/n", `{{ n }}`)
+    write_file("t/site.plan", `{% page "n" n=1 %}É{% endpage %}{% page "n" n=2 %}é{% endpage %}`)
+    expect run_command(build_blog) == failure(3, "www/site/é: it already exists")
+    expect run_without_changes(build_blog)
+      == failure(3, "www/site/é: on this disk, it's also www/site/É")
+    expect read_file("www/site/É") == "1"
+  })
+}
+
+test "two builds into one folder act as if one ran after the other" with scenarios {
+  with_blog(() => {
+    write_file("e.json", blog_data(link: "/c", title: "New home"))
+    check_concurrent(build_blog, "build t site.plan --data e.json --out www/site")
+  })
+}
+
+fn built_pages(out: Str) -> List<Text?> { blog_paths.map(path => read_file("{out}/{path}")) }
+
+test "a full disk fails a build with 3, and leaves the old pages" with scenarios {
+  with_blog(() => {
+    expect run_command(build_blog).exit_code == 0
+    write_file("d.json", blog_data(link: "/c", title: "New home"))
+    scenarios.main_host().edit_disk(disk => { disk.free_bytes = 10 })
+    expect run_without_changes(build_blog) == failure(3, "www/site/index.html: the disk is full")
+  })
+}
+
+test "whatever fails in a build, each page is whole, and the next build finishes" with scenarios {
+  with_blog(() => {
+    expect run_command("build t site.plan -d d.json -o wanted").exit_code == 0
+    wanted = built_pages("wanted")
+    write_file("old.json", blog_data(slug: "gone", title: "Old home"))
+    expect run_command("build t site.plan -d old.json -o www/site").exit_code == 0
+    before = built_pages("www/site")
+
+    outcome = simulate(() => run_command(build_blog))
+    for index, page in built_pages("www/site") {
+      expect page == wanted[index] or (page == before[index] and outcome.exit_code != 0)
+    }
+
+    expect run_command(build_blog).exit_code == 0
+    expect built_pages("www/site") == wanted
+  })
+}

@@ -72,3 +72,24 @@ expect_refusal endless deep.json 1 'nested too deeply'
 
 { printf '{"x": '; repeat 100000 '['; repeat 100000 ']'; printf '}'; } > deeper.json
 expect_refusal endless deeper.json 2 'deep'
+
+# A site of 2,000 posts from 6 MB of data, with a folder for each, and then the same again.
+body=$(repeat 500 'a & b ')
+{ printf '{"posts": ['; for n in $(seq 1999); do echo "{\"slug\": \"p$n\", \"body\": \"$body\"},"; done
+  echo '{"slug": "last", "body": "<"}]}'; } > posts.json
+echo '<p>{{ post.body }}</p>' > site/post
+echo '{% for p in posts %}{% page "post" post=p %}{{ p.slug }}/index.html{% endpage %}{% endfor %}' > site/blog
+expect_equal "$(run build site blog --data posts.json --out www | grep -c '^wrote ')" 2000
+expect_equal "$(run build site blog --data posts.json --out www | grep -c '^same ')" 2000
+expect_equal "$(cat www/last/index.html)" '<p>&lt;</p>'
+
+# The longest name that a page can have.
+echo '{{ n }}' > site/number
+echo "{% page 'number' n=1 %}$(repeat 255 a)/$(repeat 255 b){% endpage %}" > site/longest
+run build site longest --out www > out
+expect_equal "$(cat www/a*/b*)" 1
+
+# A plan with a page for every row, and one page with a folder for every row.
+each_row '{% page "number" n=loop.index %}n/{{ loop.index }}{% endpage %}' > site/many
+echo "{% page 'number' %}$(each_row '{{ row }}/')end{% endpage %}" >> site/many
+expect_equal "$(run render site many --data rows.json --page n/200000)" 200000

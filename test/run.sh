@@ -51,6 +51,15 @@ expect_exit 0 build linked
 expect_text out 'same a/b'
 ls -li www/new/a/b | diff listed -
 
+# Two pages can be hard links to one file, and its other links are left alone.
+echo old > kept
+ln -f kept www/new/first
+ln -f kept www/new/a/b
+expect_exit 0 build www/new
+diff expected www/new/first
+diff expected www/new/a/b
+expect_text kept old
+
 # Builds into the folder `blocked`, which has to fail before the first page is written.
 expect_blocked() {
   expect_exit "$1" build blocked
