@@ -7,7 +7,7 @@
     ]
   },
   "dishes": [
-    { "name": "Fish & Chips", "price": 9.50, "note": "Ready in <10 minutes." },
-    { "name": "\"Soup\"", "price": 4.00 }
+    { "name": "Fish & Chips", "slug": "fish & chips", "price": 9.50, "note": "Ready in <10 minutes." },
+    { "name": "\"Soup\"", "slug": "soup", "price": 4.00 }
   ]
 }

@@ -369,3 +369,14 @@ test "whatever fails in a build, each page is whole, and the next build finishes
     expect built_pages("www/site") == wanted
   })
 }
+
+test "the example's plan builds its site" with scenarios {
+  scenarios.run(main, autostart: false, files: example, () => {
+    expect run_command("build templates site.plan --data data.json --out www").stdout
+      == "wrote index.html\nwrote dishes/fish & chips.html\nwrote dishes/soup.html\n"
+    expect read_file("www/index.html") == read_file("lunch.html")
+    expect (try read_file("www/dishes/soup.html")).contains(
+      "<h1>&quot;Soup&quot;</h1>\n<p>£4.00</p>"
+    )
+  })
+}
