@@ -89,5 +89,5 @@
 - A message shows ten of a page's `via` lines at most, and then all of the plan's.
 - `build` refuses a page that is one of its inputs even if the contents are the same, and a pipe or a
   device where a page goes. The first page with something in its way decides the exit code.
-- DIR itself may be a symbolic link. Two builds into one DIR take turns.
+- DIR itself may be a symbolic link. Two builds into one DIR take turns, if its disk has locks.
 - `build` prints its lines once every page is saved, so a build that fails prints none.

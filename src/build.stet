@@ -30,7 +30,7 @@ table Status | verb: Str {
 fn publish(pages: [BuiltPage], out: Path, inputs: Set<FileId>) -> Text {
   // If this makes the folder, it's empty, so nothing can be in a page's way.
   root = io.Folder.open_or_create(out)
-  _lock = root.lock()
+  _lock = some(root.lock()) catch io.Error { reason: :unsupported, .. } { none }
   var taken = Map<FileId, Text>()
   statuses = pages.map(page => status_of(page, root, inputs, edit taken))
   var report = ""

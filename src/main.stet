@@ -97,7 +97,9 @@ fn run(options: Options) fails Failure | Problem | Unreadable | io.Error {
   }
 
   // A build makes and changes nothing until all its pages have been rendered, and saves just those.
-  claim before publish(pages, _, _) { any Site.render_all(_) returned rendered { pages == rendered } }
+  claim before publish(pages, _, _) {
+    any Site.render_all(_) returned rendered { pages == rendered }
+  }
 
   claim never uses files except [files.read, io.save_or_print, publish]
 

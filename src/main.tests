@@ -341,6 +341,13 @@ test "two builds into one folder act as if one ran after the other" with scenari
   })
 }
 
+test "a site can be built on a disk that has no locks" with scenarios {
+  with_blog(() => {
+    scenarios.main_host().edit_disk(disk => { disk.has_flock = false })
+    expect run_command(build_blog).exit_code == 0
+  })
+}
+
 fn built_pages(out: Str) -> List<Text?> { blog_paths.map(path => read_file("{out}/{path}")) }
 
 test "a full disk fails a build with 3, and leaves the old pages" with scenarios {
