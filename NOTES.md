@@ -91,3 +91,4 @@
   device where a page goes. The first page with something in its way decides the exit code.
 - DIR itself may be a symbolic link. Two builds into one DIR take turns, if its disk has locks.
 - `build` prints its lines once every page is saved, so a build that fails prints none.
+- FOLDER and the data file can't be named through a symbolic link that is in DIR and leads out of it.
