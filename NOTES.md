@@ -1,17 +1,15 @@
 # Notes
 
 ## Open questions about the spec
-- **Should `--page` work while another page's template is missing or can't be parsed?** It doesn't,
-  since every template that is named is read and checked. A mistake that only shows when another
-  page is rendered doesn't stop it.
-- **Should `É` and `é` clash?** They don't, since only ASCII capitals are ignored. On a disk that takes
-  two such paths for one, as a Mac's does, rule 10 is kept by exiting with 3. If the file is new, that
-  only shows as it's written.
+- **May a JSON string have an escape that the ticket doesn't list?** The ticket says that other
+  characters need none, but a title with `</script>` in it would then close the script, against
+  rule 1. So a character is written like `\u003c` where a browser could take it for markup, and only
+  there. A JSON reader finds the same text.
 
 ## Rules that must always hold
 1. My data can never open a tag, close one, or get out of the attribute that I put it in.
 2. My data is escaped once, for the place where it lands, so a reader sees exactly what I gave,
-   apart from CR and NUL, which are written as they are.
+   apart from CR and NUL, which are written as they are outside JSON.
 3. My data can never turn a link into a script, in a `srcset` or a redirect either.
 4. The most specific override of a block wins, and `{% parent %}` goes up exactly one level.
 5. A fragment that I pass to a component sees my variables, and never the component's.
@@ -25,9 +23,14 @@
 10. My data can never put a page outside DIR, or on top of another page of the plan.
 11. If the plan or any page has a mistake, no file or folder is made or changed.
 12. A built page is exactly what `render --page` prints.
+13. A JSON reader finds exactly the text that I gave, in the string where I put it.
 
 ## Other rules that a user would notice
 - Every template that is named is read and checked, even in a branch that isn't taken.
+- `--page` needs every template that the plan names, so it fails if one is missing or can't be parsed.
+  A mistake that only shows when another page is rendered doesn't stop it.
+- `É` doesn't clash with `é`, since only ASCII capitals are ignored. On a disk that takes two such
+  paths for one, rule 10 is kept by exiting with 3. If the file is new, that only shows as it's written.
 - These are errors: a top-level block that no layout above has, two blocks with one name in a
   template, `parent` with no version above, a fragment for a slot that the component doesn't have,
   and a slot that is filled twice.
@@ -42,7 +45,17 @@
 - A number is printed as it was written, and compared by its value.
 - A string in a template has no escapes of its own, and is escaped in the page like any data.
 - A value in code, in an unsafe link or after disputed markup refuses the page. Data is never HTML.
-- A value can't directly follow an unfinished `&…`, which it could turn into a character reference.
+- Outside JSON, a value can't directly follow an unfinished `&…`, which it could turn into a character
+  reference.
+- A script holds JSON if its first `type` attribute, once decoded, is just `application/ld+json` or
+  `application/json`, with no spaces or parameters. SVG's own `<script>` never does.
+- In a JSON string, a value's character is written like `\u003c` if it begins `</script` or `<!--`,
+  or might with what follows the value, or if it goes on with one that the template began. After the
+  template's own `<!--`, that goes for `</script`, `<script` and `-->`. In a `<noscript>`, it also
+  goes for `</noscript`.
+- An empty value can't be in the middle of a template's `</script>`, `<!--` or the like.
+- Where it isn't certain that a JSON script is read as HTML, every `<` and `&` in a value is escaped,
+  and a value can't directly follow a `<` or an unfinished `&…`.
 - A value is also refused in `style`, `srcdoc` and any attribute that begins with `on`, in what
   SVG's `<set>` and `<animate>` assign, and inside `<iframe>`, `<noembed>`, `<noframes>`,
   `<plaintext>` and `<xmp>`.
