@@ -1,11 +1,22 @@
 // How a value is written in each place that can hold one.
+import ./json_string { Hazards, escape_json }
 
-pub table Place | description: Str {
-  text          | "text"
-  first_text    | "text"  // directly after a start tag such as <pre>
-  attribute     | "an attribute"
-  whole_link    | "a link"
-  link_part     | "part of a link"
+pub type Place =
+  | text
+  | first_text  // directly after a start tag such as <pre>
+  | attribute
+  | whole_link
+  | link_part
+  | json_string(Frozen<Hazards>)
+
+pub fn Place.description(self) -> Str {
+  match self {
+    :text | :first_text => "text"
+    :attribute => "an attribute"
+    :whole_link => "a link"
+    :link_part => "part of a link"
+    :json_string(_) => "part of a JSON string"
+  }
 }
 
 // Whether the byte could begin or end a tag, or an attribute's value. ESC counts, since it makes a
@@ -26,7 +37,7 @@ fn is_link_punctuation(byte: u8) -> Bool {
 
 fn needs_percent(place: Place, byte: u8) -> Bool {
   match place {
-    :text | :first_text | :attribute => false
+    :text | :first_text | :attribute | :json_string(_) => false
     :whole_link => not is_unreserved(byte) and not is_link_punctuation(byte)
     :link_part => not is_unreserved(byte)
   }
@@ -74,6 +85,8 @@ pub fn escape(place: Place, value: [u8]) -> List<u8> {
   claim if place is :link_part {
     every byte in result { byte != ',' }
   }
+
+  if place is :json_string(hazards) { return escape_json(hazards.value, value) }
 
   // A browser drops a line break that comes first in a <pre>, so it's given one of its own to drop.
   var out = List<u8>()

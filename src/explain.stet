@@ -43,7 +43,7 @@ pub fn explain(page: Page, selection: Selection) -> Text fails NotInPage {
 fn story(piece: Piece) -> Text {
   how = match piece.content {
     :markup => ""
-    :value(place) => ", a value escaped as {place.description}"
+    :value(place) => ", a value escaped as {place.description()}"
   }
 
   var story = "  from {piece.origin.source.text()}{how}\n"

@@ -9,6 +9,8 @@ import html
 import ./addresses { Cursor, Syntax, are_harmless, check_addresses }
 import ./doubt { Doubts }
 import ./escape { Place, escape, escaped }
+import ./json_script { JsonStage, ScriptType }
+import ./json_string { Hazards, Marker }
 import ./links { LinkValue }
 import ./nesting { Nesting, Reading, is_code_element }
 import ./refusal { Refusal }
@@ -45,9 +47,11 @@ pub type Tracker {
   previous: u8 = 0,       // the last byte, whatever mode it was in
   tag: Text = "",         // the latest tag's name, in lower case
   is_end_tag: Bool = false,
-  attribute: Text = "",             // the latest attribute's name, in lower case
-  http_equiv: Text? = none,         // the latest tag's, in lower case, if it's a <meta>
-  has_early_content: Bool = false,  // whether its `content` got a value before that was known
+  attribute: Text = "",                // the latest attribute's name, in lower case
+  http_equiv: Text? = none,            // the latest tag's, in lower case, if it's a <meta>
+  has_early_content: Bool = false,     // whether its `content` got a value before that was known
+  script_type: ScriptType = :unnamed,  // the latest tag's, if it's a <script>
+  json_stage: JsonStage = :outside_string,
   is_in_reference: Bool = false,
   drops_line_break: Bool = false,  // whether the last byte ended a start tag such as <pre>
   link_values: List<LinkValue> = [],  // the values in `recent` that are in a link
@@ -153,6 +157,7 @@ inline fn Tracker.read_byte(edit self, byte: u8) {
     @doubts.dispute("<![CDATA[")
   }
 
+  if @is_in_json() { @json_stage = @json_stage.after(byte) }
   @is_in_reference =
     byte == '&' or (@is_in_reference and (byte.is_letter() or byte.is_digit() or byte == '#'))
   if next == @mode { @recent.push(byte) } else { @change_mode(next, byte) }
@@ -187,13 +192,19 @@ fn Tracker.note_end_of_mode(edit self, next: Mode) {
       @is_end_tag = next is :end_tag_open
       @http_equiv = none
       @has_early_content = false
+      @script_type = :unnamed
+      @json_stage = :outside_string
     }
     :tag_name if next is :before_attribute => @tag = @recent_name()
-    :attribute_name => @attribute = @recent_name()
+    :attribute_name => {
+      @attribute = @recent_name()
+      if @tag == "script" { @script_type = @script_type.after_name(@attribute) }
+    }
 
     // A browser keeps the first of two attributes with one name.
     :quoted_value(_) | :unquoted_value if @is_in_http_equiv() and @http_equiv is none =>
       @http_equiv = html.unescape_attribute(@recent.utf8_lossy()).lower_ascii()
+    :quoted_value(_) | :unquoted_value => @script_type = @script_type.after_value(@recent)
     :text_element_tag | :code_element(_) if next is :text | :before_attribute => {
       @is_end_tag = true
       @doubts.end_text()
@@ -235,6 +246,8 @@ fn Tracker.is_self_closing(self) -> Bool { @mode is :before_attribute and @previ
 fn Tracker.is_in_http_equiv(self) -> Bool { @tag == "meta" and @attribute == "http-equiv" }
 
 fn Tracker.is_refresh(self) -> Bool { @http_equiv == "refresh" }
+
+fn Tracker.is_in_json(self) -> Bool { @script_type is :json and @mode is :code_element(_) }
 
 fn Tracker.recent_name(self) -> Text { @recent.lower_ascii().utf8_lossy() }
 
@@ -360,6 +373,7 @@ pub fn Tracker.place(self) -> Place fails Refusal {
     :quoted_value(_) => @place_in_attribute()
     :before_value | :unquoted_value => fail Refusal.in_unquoted_attribute(@attribute)
     :declaration | :comment | :cdata => fail Refusal.in_comment
+    :code_element(script) if @is_in_json() => @place_in_json(script)
     :code_element(_) => fail Refusal.in_code_element(@tag)
     :tag_open | :end_tag_open | :tag_name | :text_element_tag => fail Refusal.in_tag
     :before_attribute | :attribute_name | :after_attribute_name => fail Refusal.in_tag
@@ -367,8 +381,24 @@ pub fn Tracker.place(self) -> Place fails Refusal {
 
   if @nesting.open_code_element() is some(name) { fail Refusal.in_code_element(name) }
   if @doubts.obstacle() is some(part) { fail Refusal.after_disputed(part) }
-  if @is_in_reference { fail Refusal.in_reference }
+  if @is_in_reference and place is not :json_string(_) { fail Refusal.in_reference }
   place
+}
+
+fn Tracker.place_in_json(self, script: Script) -> Place {
+  if @doubts.is_watching() { fail Refusal.in_code_element(@tag) }
+  if @json_stage is :outside_string { fail Refusal.outside_json_string }
+  if @json_stage is not :in_string { fail Refusal.in_json_escape }
+  :json_string(Frozen.of(Hazards(markers_in(script), @recent)))
+}
+
+// What may end a script, or change where it ends.
+fn markers_in(script: Script) -> List<Marker> {
+  if script is :plain {
+    [:script_end, :comment_start]
+  } else {
+    [:script_end, :script_start, :comment_end]
+  }
 }
 
 // Names what a page would leave open if it ended here.
