@@ -137,3 +137,18 @@ test "a value can't end the script, or change where it ends" {
   )
   expect shown("{opening}\"{source}\"</script>", value) == "{opening}\"{expected}\"</script>"
 }
+
+test "nor can it by being empty" {
+  (before, marker) = each(("", "</script>"), ("", "<!--"), ("<!-- ", "<script "), ("<!-- ", "-->"))
+  for size in 0..=marker.size {
+    template = "{opening}\n\"{before}{marker[..size]}${marker[size..]}--></script>"
+    expect shown(template, "")
+      == if 0 < size < marker.size {
+        "page:2: an empty value can't be in the middle of a `</script>`, `<!--`, `<script>` or `-->`"
+      } else {
+        template.replace("$", "")
+      }
+  }
+
+  expect shown("{opening}\"Ann <$>\"</script>", "") == "{opening}\"Ann <>\"</script>"
+}

@@ -8,6 +8,7 @@ pub type Refusal =
   | in_code_element(Text)
   | outside_json_string
   | in_json_escape
+  | in_script_marker
   | in_reference
   | after_disputed(Text)
   | chooses_script(Text)
@@ -32,6 +33,8 @@ pub fn Refusal.message(self) -> Text {
     :in_code_element(name) => "a value can't go inside <{name}>, where HTML's escapes don't work"
     :outside_json_string => "a value in JSON has to be in a string, so put it between double quotes"
     :in_json_escape => `a value can't go in the middle of a JSON escape, such as \" or \u00e9`
+    :in_script_marker =>
+      "an empty value can't be in the middle of a `</script>`, `<!--`, `<script>` or `-->`"
     :in_reference => "this value would continue the `&` before it; write that as `&amp;`"
     :after_disputed(part) =>
       "a value can't follow the markup in {part}, which a browser may read as either text or tags"

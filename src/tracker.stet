@@ -52,6 +52,7 @@ pub type Tracker {
   has_early_content: Bool = false,     // whether its `content` got a value before that was known
   script_type: ScriptType = :unnamed,  // the latest tag's, if it's a <script>
   json_stage: JsonStage = :outside_string,
+  json_value_end: Size? = none,  // of the latest value in `recent`, if that is in JSON
   is_in_reference: Bool = false,
   drops_line_break: Bool = false,  // whether the last byte ended a start tag such as <pre>
   link_values: List<LinkValue> = [],  // the values in `recent` that are in a link
@@ -80,6 +81,10 @@ pub fn Tracker.read(edit self, markup: [u8]) fails Refusal {
       check_addresses(@syntax(), @recent, @link_values)
       @links = proof_only(@links + [@open_link()])
       @link_values.clear()
+    }
+
+    if @json_value_end is some(end) and @ends_marker_around(end, byte) {
+      fail Refusal.in_script_marker
     }
 
     @read_byte(byte)
@@ -128,6 +133,7 @@ pub fn Tracker.read_value(edit self, value: [u8]) -> (Place, List<u8>) fails Ref
     @link_values.push(LinkValue { start: @recent.size, end: @recent.size + bytes.size, place })
   }
 
+  if place is :json_string(_) { @json_value_end = @recent.size + bytes.size }
   for byte in bytes { @read_byte(byte) }
   (place, bytes)
 }
@@ -177,6 +183,7 @@ fn Tracker.change_mode(edit self, next: Mode, byte: u8) {
   @mode = next
   @recent.clear()
   @cursor = none
+  @json_value_end = none
   if next is :tag_name | :attribute_name | :unquoted_value | :declaration | :text_element_tag {
     @recent.push(byte)
   }
@@ -334,6 +341,14 @@ fn Tracker.mode_in_code(self, script: Script, byte: u8) -> Mode {
     _ if byte == '>' and @has_just_read("--") => :code_element(:plain)
     else => @mode
   }
+}
+
+// Whether the byte completes a marker that began before this point in `recent`. Only an empty value
+// can be there, since it has no character to escape.
+fn Tracker.ends_marker_around(self, at: Size, byte: u8) -> Bool {
+  if @mode_after(byte) == @mode { return false }
+  since = @recent[at..]
+  if byte == '>' and @has_just_read("--") { since.size < "--".size } else { not since.has('<') }
 }
 
 fn mode_after_name(byte: u8) -> Mode {
