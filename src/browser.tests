@@ -16,7 +16,8 @@ pub const browsers = [
 ]
 
 // A part of the page where data does no harm to the markup. `unseen` is a <noscript>'s contents.
-pub type Kind = text | quoted_attribute(Text) | unseen
+// `script` is a run of a script's text with no markup in it, which only suits JSON.
+pub type Kind = text | quoted_attribute(Text) | unseen | script
 pub data Region { start: Size, end: Size, kind: Kind }
 
 pub fn Browser.regions(self, page: Str) -> List<Region> { @parse(page).regions }
@@ -52,6 +53,7 @@ fn Parser.read_token(edit self, at: Size) -> Size {
       end = scan.text_end(@page, at)
       is_code = @stack.any(element => element.name is "script" | "style")
       if not is_code { @regions.push(Region { start: at, end, kind: :text }) }
+      if @stack.last()?.name == "script" { @regions.push(Region { start: at, end, kind: :script }) }
       end
     }
     :empty_end_tag => at + 3
@@ -107,7 +109,8 @@ fn Parser.read_contents(edit self, name: Str, start: Size) -> Size {
   kind: Kind? = match name {
     "title" | "textarea" => :text
     "noscript" if @browser.has_scripts => :unseen
-    "script" | "style" | "xmp" | "iframe" | "noembed" | "noframes" => none
+    "script" => :script
+    "style" | "xmp" | "iframe" | "noembed" | "noframes" => none
     "plaintext" => return @page.size
     else => return start
   }

@@ -37,8 +37,13 @@ pub fn Doubts.end_noscript(edit self, is_agreed: Bool) {
   if not is_agreed { @dispute("<noscript>") }
 }
 
+pub fn Doubts.is_in_noscript(self) -> Bool { @noscript_progress is not none }
+
+// Whether a browser may read the open part as markup.
+pub fn Doubts.may_be_markup(self) -> Bool { @doubted is not none }
+
 // Most of a page is in no doubt, and its bytes needn't be read here.
-pub fn Doubts.is_watching(self) -> Bool { @noscript_progress is not none or @doubted is not none }
+pub fn Doubts.is_watching(self) -> Bool { @is_in_noscript() or @may_be_markup() }
 
 pub fn Doubts.read_byte(edit self, previous: u8, byte: u8) {
   if @noscript_progress is some(progress) {

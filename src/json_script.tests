@@ -152,3 +152,25 @@ test "nor can it by being empty" {
 
   expect shown("{opening}\"Ann <$>\"</script>", "") == "{opening}\"Ann <>\"</script>"
 }
+
+test "a value can't end the <noscript> that its script is in" {
+  template = "<noscript>{opening}\"$\"</script></noscript>{opening}\"$\"</script>"
+  expect shown(template, "</NoScript><img>")
+    == `<noscript>`
+      + opening
+      + `"\u003c/NoScript><img>"</script></noscript>`
+      + opening
+      + `"</NoScript><img>"</script>`
+  expect shown("<noscript>{opening}\"</no$\"</script>", "script>")
+    .starts_with("page:1: a value can't follow the markup in <noscript>")
+}
+
+test "in a script that may be SVG's, a value makes no tag and no character reference" {
+  start = "<svg><font>{opening}\""
+  expect shown("{start}$\"</script>", "Ann's <img> &quot;")
+    == start + `Ann's \u003cimg> \u0026quot;"</script>`
+  expect shown("{start}<$\"</script>").starts_with("page:1: a value can't follow `<`")
+  expect shown("{start}&qu$\"</script>").starts_with("page:1: this value would continue the `&`")
+  expect shown("{start}<a b=$\"</script>")
+    .starts_with("page:1: a value can't follow the markup in <script>")
+}

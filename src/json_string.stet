@@ -6,6 +6,9 @@ pub table Marker | text: Str {
   comment_start  | "<!--"
   script_start   | "<script"
   comment_end    | "-->"
+  noscript_end   | "</noscript"
+  tag            | "<"
+  reference      | "&"
 }
 
 // The markers that count where a value lands, and the script's last few bytes before it.

@@ -22,6 +22,7 @@ const containers = [
   ("<textarea>", "</textarea>"),
   ("<noscript>", "</noscript>"),
   ("<script>", "</script>"),
+  (`<script type="application/json">"`, `"</script>`),
   ("<style>", "</style >"),
   ("<xmp>", "</xmp>"),
   ("<iframe>", "</iframe>"),
@@ -44,7 +45,19 @@ const traps = [
   ("<a ", ">"),
 ]
 
-const poisons = ["img src=x onerror=alert(1) ", "/noscript ", "/title ", `"'><!--`, "--", "]]"]
+const poisons = [
+  "img src=x onerror=alert(1) ",
+  "/noscript ",
+  "/title ",
+  `"'><!--`,
+  "--",
+  "]]",
+  "/script ",
+  "<img>",
+  "</noscript>",
+  "</script>",
+  "<script>",
+]
 
 // Tries to write the next value after each scrap of markup, and goes on if that's refused.
 fn page_with_values(scraps: [Str], values: [Str]) -> Page {
@@ -64,6 +77,9 @@ table suits(place: Place, kind: Kind) -> Bool {
   :text or :first_text      | :text                      => true
   :attribute                | :quoted_attribute("title") => true
   :whole_link or :link_part | :quoted_attribute("href")  => true
+  :json_string(_)           | :script                    => true
+  // A script's tag may be ignored, as it is in a <frameset>.
+  :json_string(_)           | :text                      => true
   _                         | _                          => false
 }
 

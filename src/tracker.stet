@@ -401,10 +401,19 @@ pub fn Tracker.place(self) -> Place fails Refusal {
 }
 
 fn Tracker.place_in_json(self, script: Script) -> Place {
-  if @doubts.is_watching() { fail Refusal.in_code_element(@tag) }
   if @json_stage is :outside_string { fail Refusal.outside_json_string }
   if @json_stage is not :in_string { fail Refusal.in_json_escape }
-  :json_string(Frozen.of(Hazards(markers_in(script), @recent)))
+  var markers = markers_in(script)
+  if @doubts.is_in_noscript() { markers.push(:noscript_end) }
+
+  // If this is SVG's script after all, it has tags and character references, as text does.
+  if @doubts.may_be_markup() {
+    if @previous == '<' { fail Refusal.in_tag }
+    if @is_in_reference { fail Refusal.in_reference }
+    markers.extend([:tag, :reference])
+  }
+
+  :json_string(Frozen.of(Hazards(markers, @recent)))
 }
 
 // What may end a script, or change where it ends.
