@@ -71,6 +71,22 @@ test "a value that would steer a link or run as code is refused, with its line" 
   })
 }
 
+test "a value is printed in a JSON string, and refused elsewhere in a script" with scenarios {
+  with_site(() => {
+    start = `<script type="application/json">["{{ name }}"`
+    write_file("site/a.html", "{start}]</script>\n")
+    expect run_command("render site a.html -d ann.json")
+      == CommandResult { stdout: `<script type="application/json">["Ann & Co"]</script>` + "\n" }
+
+    for rest in [`, {{ 4 }}]`, `, "\u00{{ 41 }}"]`, `]</script><script>let x = "{{ name }}"`] {
+      write_file("site/a.html", "{start}\n{rest}</script>\n")
+      outcome = run_command("render site a.html -d ann.json")
+      expect outcome.exit_code == 1 and outcome.stdout == ""
+      expect outcome.stderr.starts_with("stencil: a.html:2: a value ")
+    }
+  })
+}
+
 test "inputs that can't be used, and output that can't be saved" with scenarios {
   with_site(() => {
     expect run_command("render site gone.html")

@@ -49,6 +49,14 @@ each_row() { echo "{% for row in rows %}$1{% endfor %}"; }
 echo "<meta http-equiv=refresh content='$(each_row '{{ 0 }}');url=$(each_row '/{{ row }}')'>" > site/refresh
 expect_equal "$(run render site refresh --data rows.json | grep -oF '/a%26b' | wc -l)" 199999
 
+# One JSON string with a value for every row, and one value of 8 MB that is all end tags.
+script='<script type="application/json">'
+echo "$script\"$(each_row '<{{ row }}')\"</script>" > site/json
+expect_equal "$(run render site json --data rows.json | grep -oF '<a&b' | wc -l)" 199999
+{ printf '{"x": "'; repeat 1000000 '</script'; printf '"}'; } > tags.json
+echo "$script\"{{ x }}\"</script>" > site/json
+expect_equal "$(run render site json --data tags.json | grep -oF '\u003c/script' | wc -l)" 1000000
+
 # SVG whose elements are never closed, and many a <noscript> after it.
 echo '<svg>{% for row in rows %}<g id="{{ row }}">{% endfor %}</svg>' > site/svg
 echo '{% for row in rows %}<noscript><title>{{ row }}</title></noscript>{% endfor %}' >> site/svg
