@@ -1,5 +1,5 @@
 // How a value is written in each place that can hold one.
-import ./json_string { Hazards, escape_json }
+import ./json_string { Hazards, escape_json, escaped_json, json_reads_back, string_contents }
 
 pub type Place =
   | text
@@ -21,7 +21,13 @@ pub fn Place.description(self) -> Str {
 
 // Whether the byte could begin or end a tag, or an attribute's value. ESC counts, since it makes a
 // browser that takes the page for ISO-2022-JP read the template's next quotes as other characters.
-pub spec fn is_markup(byte: u8) -> Bool { byte is '<' | '>' | '"' | '\'' | 0x1b }
+spec fn is_markup(byte: u8) -> Bool { byte is '<' | '>' | '"' | '\'' | 0x1b }
+
+// Whether a value may add the byte. A script has no tags or attributes, and the proofs in
+// json_string.stet are about what matters there.
+pub spec fn is_allowed(place: Place, byte: u8) -> Bool {
+  if place is :json_string(_) { byte >= 0x20 } else { not is_markup(byte) }
+}
 
 // Whether the byte has no special meaning in any part of a link.
 fn is_unreserved(byte: u8) -> Bool {
@@ -70,7 +76,7 @@ fn add_byte(edit out: List<u8>, place: Place, byte: u8) {
 
 pub fn escape(place: Place, value: [u8]) -> List<u8> {
   claim result == escaped(place, value)
-  claim every byte in result { not is_markup(byte) }
+  claim every byte in result { is_allowed(place, byte) }
 
   // Part of a link can't start another part, such as a folder, a query or a second parameter.
   claim if place is :link_part {
@@ -111,11 +117,12 @@ spec fn spelling(place: Place, byte: u8) -> [u8] {
 
 pub spec fn escaped(place: Place, value: [u8]) -> [u8] {
   claim result.is_empty() == value.is_empty()
-  claim every byte in result { not is_markup(byte) }
+  claim every byte in result { is_allowed(place, byte) }
   claim if place is :link_part {
     every byte in result { byte is not ':' | '/' | '\\' | '?' | '#' | '&' | '=' | '@' }
   }
 
+  if place is :json_string(hazards) { return escaped_json(hazards.value, value) }
   if place is :first_text and value is ['\n' | '\r', ..] { return ['\n'] + spelled(place, value) }
   spelled(place, value)
 }
@@ -183,6 +190,14 @@ pub proof fn reads_back(value: [u8]) {
   references_read_back(:first_text, value, [])
   references_read_back(:attribute, value, [])
   percents_read_back(value, [])
+}
+
+// A JSON reader finds the value, and then reads what follows as it would have without it.
+pub proof fn reads_back_in_json(place: Place, value: [u8], after: [u8]) {
+  require place is :json_string(_)
+  claim string_contents(escaped(place, value) + after) == value + string_contents(after)
+
+  if place is :json_string(hazards) { json_reads_back(hazards.value, value, true, after) }
 }
 
 proof fn references_read_back(place: Place, value: [u8], rest: [u8]) {

@@ -1,5 +1,5 @@
 // The page as it's written. Every byte goes through here, and is stored with its origin.
-import ./escape { Place, escaped, is_markup }
+import ./escape { Place, escaped, is_allowed }
 import ./origin { Origin, Problem }
 import ./tracker { Tracker, is_harmless_link }
 
@@ -41,11 +41,12 @@ pub type Page {
   claim @inputs.size == @pieces.size
     and every i in 0..@pieces.size { is_written(@bytes, @pieces[i], @inputs[i]) }
 
-// Whatever could open a tag or leave an attribute was written by a template, and not by data.
+// Outside JSON, whatever could open a tag or leave an attribute was written by a template, and not
+// by data.
 pub proof fn data_is_never_markup(page: Page, index: Size) {
   require index < page.pieces.size and page.inputs[index].is_value
   claim every at in page.pieces[index].start..page.pieces[index].end {
-    not is_markup(page.bytes[at])
+    page.pieces[index].content is :value(place) and is_allowed(place, page.bytes[at])
   }
 }
 
@@ -92,7 +93,7 @@ pub fn Page.add_value(edit self, value: [u8], origin: Origin) fails Problem {
 
   claim if succeeds { @inputs == old @inputs + input(value, true, origin) }
   claim if succeeds and (old self).is_tracked() { @is_tracked() }
-  claim every i in (old @bytes.size)..@bytes.size { not is_markup(@bytes[i]) }
+  claim every i in (old @bytes.size)..@bytes.size { is_allowed((old @tracker).place(), @bytes[i]) }
   claim @tracker.mode == old @tracker.mode
 
   (place, bytes) = @tracker.read_value(value) catch refusal {

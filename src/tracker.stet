@@ -3,14 +3,17 @@
 // It reads the output and not the templates, so it makes no difference which layout, block or
 // fragment opened a tag. The modes are those of the HTML standard, merged where the difference
 // doesn't move the start or the end of anything.
-part checked_links
+part checked_links, checked_json
 
 import html
 import ./addresses { Cursor, Syntax, are_harmless, check_addresses }
 import ./doubt { Doubts }
 import ./escape { Place, escape, escaped }
 import ./json_script { JsonStage, ScriptType }
-import ./json_string { Hazards, Marker }
+import ./json_string {
+  Hazards, Marker, ends_in, ends_no_marker, escape_json, escaped_json, stays_in_string, stage_after,
+  goes_on_with_no_marker, longest_marker,
+}
 import ./links { LinkValue }
 import ./nesting { Nesting, Reading, is_code_element }
 import ./refusal { Refusal }
@@ -98,8 +101,16 @@ pub fn Tracker.read_value(edit self, value: [u8]) -> (Place, List<u8>) fails Ref
     result.0 == (old self).place() and result.1 == escaped(result.0, value)
   }
 
-  // A value only lands in text or between an attribute's quotes, and never leaves them.
-  claim if succeeds { @mode is :text | :text_element | :quoted_value(_) }
+  // A value only lands in text, between an attribute's quotes or in a JSON string, and never
+  // leaves them.
+  claim if succeeds {
+    if result.0 is :json_string(_) {
+      (old self).is_in_json_string() and @is_in_json_string()
+    } else {
+      @mode is :text | :text_element | :quoted_value(_)
+    }
+  }
+
   claim @mode == old @mode
 
   claim if succeeds and (old self).is_sound() { @follows(old self, result.1) }
@@ -119,6 +130,7 @@ pub fn Tracker.read_value(edit self, value: [u8]) -> (Place, List<u8>) fails Ref
   }
 
   place = @place()
+  if place is :json_string(hazards) { return (place, @read_json_value(hazards.value, value)) }
   if @mode is :quoted_value(_) {
     if @attribute == "content" and @http_equiv is none { @has_early_content = true }
     if not @syntax().is_one_link {
@@ -133,9 +145,34 @@ pub fn Tracker.read_value(edit self, value: [u8]) -> (Place, List<u8>) fails Ref
     @link_values.push(LinkValue { start: @recent.size, end: @recent.size + bytes.size, place })
   }
 
-  if place is :json_string(_) { @json_value_end = @recent.size + bytes.size }
   for byte in bytes { @read_byte(byte) }
   (place, bytes)
+}
+
+fn Tracker.read_json_value(edit self, hazards: Hazards, value: [u8]) -> List<u8> {
+  proved require @is_in_json_string() and @is_guarded_by(hazards)
+  claim result == escaped_json(hazards, value)
+  claim @mode == old @mode and @is_in_json_string()
+  claim @history == old @history + result
+    and @links == old @links
+    and @link_values == old @link_values
+
+  bytes = escape_json(hazards, value)
+  spec before = self
+  for index, byte in bytes {
+    invariant @mode == before.mode and @tag == before.tag and @script_type == before.script_type
+    invariant @recent == before.recent + bytes[..index]
+    invariant @history == before.history + bytes[..index]
+    invariant @links == before.links and @link_values == before.link_values
+    invariant stage_after(@json_stage, bytes[index..]) == stage_after(:in_string, bytes)
+
+    proof keeps_mode(self, before, hazards, value, index)
+    @read_byte(byte)
+  }
+
+  proof stays_in_string(hazards, value, true)
+  @json_value_end = @recent.size
+  bytes
 }
 
 inline fn Tracker.read_byte(edit self, byte: u8) {
@@ -254,7 +291,9 @@ fn Tracker.is_in_http_equiv(self) -> Bool { @tag == "meta" and @attribute == "ht
 
 fn Tracker.is_refresh(self) -> Bool { @http_equiv == "refresh" }
 
-fn Tracker.is_in_json(self) -> Bool { @script_type is :json and @mode is :code_element(_) }
+fn Tracker.is_in_json(self) -> Bool {
+  @script_type is :json and @mode is :code_element(_) and @tag == "script"
+}
 
 fn Tracker.recent_name(self) -> Text { @recent.lower_ascii().utf8_lossy() }
 
@@ -381,6 +420,11 @@ pub fn Tracker.place(self) -> Place fails Refusal {
       and @mode is :quoted_value(_)
       and @attribute is "href" | "xlink:href" | "src" | "action" | "formaction" {
     result is :whole_link | :link_part
+  }
+
+  // In a script, a value is kept from every marker that the tracker looks for.
+  claim if succeeds and result is :json_string(hazards) {
+    @is_in_json_string() and @is_guarded_by(hazards.value)
   }
 
   place: Place = match @mode {
