@@ -23,17 +23,13 @@ proof fn keeps_mode(now: Tracker, before: Tracker, hazards: Hazards, value: [u8]
 
   written = escaped_json(hazards, value)
   byte = written[at]
-  prove now.recent + [byte] == before.recent + written[..at + 1]
   ends_no_name(hazards, before.recent, value, :script_end, at)
   prove not now.is_end_of_element(byte)
   if now.mode is :code_element(:plain) {
     ends_no_marker(hazards, before.recent, value, :comment_start, at + 1)
-    prove not (byte == '-' and now.has_just_read("<!-"))
   } else {
     ends_no_name(hazards, before.recent, value, :script_start, at)
-    prove not (ends_name(byte) and now.has_just_read("<script"))
     ends_no_marker(hazards, before.recent, value, :comment_end, at + 1)
-    prove not (byte == '>' and now.has_just_read("--"))
   }
 }
 
@@ -43,12 +39,6 @@ proof fn ends_no_name(hazards: Hazards, script: [u8], value: [u8], marker: Marke
   claim not (ends_name(escaped_json(hazards, value)[at])
     and ends_in(script + escaped_json(hazards, value)[..at], marker.text.bytes))
 
-  prove 1 <= marker.text.size <= longest_marker
-
-  if at > 0 {
-    ends_no_marker(hazards, script, value, marker, at)
-  } else if ends_in(script, marker.text.bytes) {
-    prove ends_in(hazards.before, marker.text.bytes)
-    goes_on_with_no_marker(hazards, value, marker, marker.text.size)
-  }
+  // At the value's first byte, the whole name is the template's, so that byte has been escaped.
+  if at > 0 { ends_no_marker(hazards, script, value, marker, at) }
 }

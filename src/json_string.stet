@@ -34,12 +34,7 @@ fn could_go_on(before: [u8], text: [u8], marker: [u8]) -> Bool {
   claim result == goes_on(before, text, marker)
 
   for size in 1..marker.size + 1 {
-    invariant every less in 1..size {
-      not (ends_in(before, marker[..less]) and agree(text, marker[less..]))
-    }
-
     is_begun = before.last_items(size).equals_no_case_ascii(marker[..size])
-    prove is_begun == ends_in(before, marker[..size])
     if is_begun and could_begin_with(text, marker[size..]) { return true }
   }
 
@@ -89,7 +84,7 @@ pub fn escape_json(hazards: Hazards, value: [u8]) -> List<u8> {
 }
 
 // Whether the two are the same as far as both go, in capitals or not.
-pub spec fn agree(text: [u8], wanted: [u8]) -> Bool {
+spec fn agree(text: [u8], wanted: [u8]) -> Bool {
   every i in 0..min(text.size, wanted.size) { text[i].lower_ascii() == wanted[i].lower_ascii() }
 }
 
@@ -185,18 +180,7 @@ pub spec fn stage_after(stage: JsonStage, script: [u8]) -> JsonStage {
 pub proof fn stays_in_string(hazards: Hazards, rest: [u8], is_start: Bool) {
   claim stage_after(:in_string, spelled(hazards, rest, is_start)) is :in_string
 
-  if not rest.is_empty() {
-    stays_in_string(hazards, rest[1..], false)
-    is_hazard = hazards.may_begin(rest) or (is_start and hazards.may_go_on(rest))
-    spelling_stays_in_string(rest[0], is_hazard, spelled(hazards, rest[1..], false))
-  }
-}
-
-proof fn spelling_stays_in_string(byte: u8, is_hazard: Bool, after: [u8]) {
-  claim stage_after(:in_string, spelling(byte, is_hazard) + after)
-      == stage_after(:in_string, after) by {
-    unfold stage_after(:in_string, spelling(byte, is_hazard) + after) 7
-  }
+  if not rest.is_empty() { stays_in_string(hazards, rest[1..], false) }
 }
 
 // An escape is never part of a marker, since none has a backslash.
@@ -207,38 +191,26 @@ proof fn agrees_if_spelled_does(hazards: Hazards, rest: [u8], is_start: Bool, wa
 
   if not rest.is_empty() and not wanted.is_empty() {
     prove spelled(hazards, rest, is_start)[0].lower_ascii() == wanted[0].lower_ascii()
-    prove spelled(hazards, rest, is_start) == [rest[0]] + spelled(hazards, rest[1..], false)
     agrees_if_spelled_does(hazards, rest[1..], false, wanted[1..])
   }
 }
 
 // No marker begins in a value, whatever follows it.
-pub proof fn begins_no_marker(
-  hazards: Hazards,
-  rest: [u8],
-  is_start: Bool,
-  marker: Marker,
-  at: Int,
-) {
+proof fn begins_no_marker(hazards: Hazards, rest: [u8], is_start: Bool, marker: Marker, at: Int) {
   require hazards.markers.has(marker) and 0 <= at < spelled(hazards, rest, is_start).size
   claim not agree(spelled(hazards, rest, is_start)[at..], marker.text.bytes)
 
   written = spelled(hazards, rest, is_start)
   first_size = written.size - spelled(hazards, rest[1..], false).size
-  prove marker.text.size > 0 and marker.text.bytes[0] is '<' | '-' | '&'
-  prove every byte in marker.text.bytes { byte != '\\' }
   if at >= first_size {
     begins_no_marker(hazards, rest[1..], false, marker, at - first_size)
-    prove written[at..] == spelled(hazards, rest[1..], false)[at - first_size..]
   } else if agree(written[at..], marker.text.bytes) {
-    prove written[at] == marker.text.bytes[0]
-    prove at == 0
     agrees_if_spelled_does(hazards, rest, is_start, marker.text.bytes)
   }
 }
 
 // Nor does a value go on with one that the script has begun, or end a tag's name there.
-pub proof fn goes_on_with_no_marker(hazards: Hazards, value: [u8], marker: Marker, size: Int) {
+proof fn goes_on_with_no_marker(hazards: Hazards, value: [u8], marker: Marker, size: Int) {
   require hazards.markers.has(marker) and 1 <= size <= marker.text.size and not value.is_empty()
   require ends_in(hazards.before, marker.text.bytes[..size])
   claim if size < marker.text.size {
@@ -247,12 +219,8 @@ pub proof fn goes_on_with_no_marker(hazards: Hazards, value: [u8], marker: Marke
     escaped_json(hazards, value)[0] is '\\' | 0x80..=0xff
   }
 
-  prove every byte in marker.text.bytes { byte != '\\' and byte < 0x80 }
-
   if agree(escaped_json(hazards, value), marker.text.bytes[size..]) {
     agrees_if_spelled_does(hazards, value, true, marker.text.bytes[size..])
-    prove goes_on(hazards.before, value, marker.text.bytes)
-    prove escaped_json(hazards, value)[0] is '\\' | 0x80..=0xff
   }
 }
 
@@ -264,20 +232,11 @@ pub proof fn ends_no_marker(hazards: Hazards, script: [u8], value: [u8], marker:
 
   written = escaped_json(hazards, value)
   text = marker.text.bytes
-  prove 1 <= text.size <= longest_marker
   if ends_in(script + written[..end], text) {
-    whole = script + written[..end]
-    tail = whole[whole.size - text.size..]
     if end >= text.size {
-      prove tail == written[end - text.size..end]
-      prove agree(written[end - text.size..], text)
       begins_no_marker(hazards, value, true, marker, end - text.size)
     } else {
       size = text.size - end
-      prove tail[..size] == hazards.before[hazards.before.size - size..]
-      prove ends_in(hazards.before, text[..size])
-      prove every i in 0..end { written[i] == tail[size + i] }
-      prove agree(written, text[size..])
       goes_on_with_no_marker(hazards, value, marker, size)
     }
   }

@@ -12,7 +12,7 @@ import ./escape { Place, escape, escaped }
 import ./json_script { JsonStage, ScriptType }
 import ./json_string {
   Hazards, Marker, ends_in, ends_no_marker, escape_json, escaped_json, stays_in_string, stage_after,
-  goes_on_with_no_marker, longest_marker,
+  longest_marker,
 }
 import ./links { LinkValue }
 import ./nesting { Nesting, Reading, is_code_element }
