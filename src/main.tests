@@ -71,6 +71,25 @@ test "a value that would steer a link or run as code is refused, with its line" 
   })
 }
 
+// Renders the template as a.html.
+fn run_page(template: Str, data: Str = `{}`) -> CommandResult {
+  write_file("site/a.html", template)
+  write_file("d.json", data)
+  run_command("render site a.html --data d.json")
+}
+
+const another_site = "a value that is empty or ends in / makes this link lead to another site"
+
+test "an empty value can't make a path into a host, whatever the scheme" with scenarios {
+  (start, link) =
+    each(("ftp://", "ftp:///evil.test"), ("file:/", "file://evil.test"), ("ftp:", "ftp:/evil.test"))
+  template = "<h1>Files</h1>\n<a href=\"{start}\{\{ host }}/\{\{ file }}\">Get it</a>\n"
+  with_site(() => {
+    expect run_page(template, `{"host": "", "file": "evil.test"}`)
+      == failure(1, "a.html:2: {another_site}: {link}")
+  })
+}
+
 test "a value is printed in a JSON string, and refused elsewhere in a script" with scenarios {
   with_site(() => {
     start = `<script type="application/json">["{{ name }}"`
