@@ -190,22 +190,29 @@ test "a link is refused just when a value in its path would move it to another f
   }) == []
 }
 
-fn after_scheme(link: [Scrap]) -> Text { copy address(link).lower_ascii().trim_prefix("https:") }
+// A link's scheme, which is empty if it has none, and the rest of it.
+fn scheme_and_rest(link: [Scrap]) -> (Text, Text) {
+  text = address(link).lower_ascii()
+  (scheme, some(rest)) = text.cut(':') else return ("", text)
+  (copy scheme, copy rest)
+}
 
-// A browser finds the host after two slashes, or any more.
+// A host may be found after two slashes or any more, and after these schemes it needs none.
 fn leads_to_end(link: [Scrap]) -> Bool {
-  rest = after_scheme(link + [("end.test", false)])
-  rest.starts_with("//") and rest.trim_chars("/").cut('/').0.ends_with("end.test")
+  (scheme, rest) = scheme_and_rest(link + [("end.test", false)])
+  (rest.starts_with("//") or scheme is "http" | "https" | "ftp" | "ws" | "wss")
+    and rest.trim_chars("/").cut('/').0.ends_with("end.test")
 }
 
 // Whether what follows the link is its host, but would be in its path if one value were longer.
 fn makes_path_a_host(link: [Scrap]) -> Bool {
   if not leads_to_end(link) { return false }
   for index, (_, is_data) in link {
-    longer = link[..=index] + [("x", true)] + link[index + 1..]
-    if is_data and after_scheme(longer).starts_with("/") and not leads_to_end(longer) {
-      return true
-    }
+    (before, after) = (link[..=index], link[index + 1..])
+
+    // In `{{ scheme }}//a.test`, it's the template that begins a host.
+    if scheme_and_rest(before).1.is_empty() and address(after).starts_with("//") { continue }
+    if is_data and not leads_to_end(before + [("x", true)] + after) { return true }
   }
 
   false
@@ -213,10 +220,23 @@ fn makes_path_a_host(link: [Scrap]) -> Bool {
 
 test "a link is refused just when a value would make its path into a host" {
   set_time_limit(120s)
-  starts = ["", "/", "//", "HTTPS:", "https://", "/a/", "https://a.test/"]
-  start: Scrap = (starts[each(0..starts.size)], each(false, true))
+  (scheme, is_data) = each(
+    ("", false),
+    ("", true),
+    ("HTTPS:", false),
+    ("HTTPS:", true),
+    ("mailto:", true),
+    ("http:", false),
+    ("ftp:", false),
+    ("ws:", false),
+    ("wss:", false),
+    ("File:", false),
+    ("my-app+2.x:", false),
+  )
+  start = scheme + each("", "/", "//", "/a/", "//a.test/")
   scraps = ["/", "\\", "&#47;", "\n"].map(text => (text, false)) + [("", true)]
-  expect misjudged([start], scraps, "another site", link => makes_path_a_host(link)) == []
+  expect misjudged([(start, is_data)], scraps, "another site", link => makes_path_a_host(link))
+    == []
 }
 
 const longer_host = "a value can't lengthen a link's host or port, so write the `/` in the template"
