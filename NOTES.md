@@ -24,6 +24,7 @@
 11. If the plan or any page has a mistake, no file or folder is made or changed.
 12. A built page is exactly what `render --page` prints.
 13. A JSON reader finds exactly the text that I gave, in the string where I put it.
+14. My data can't make a path into a host, in any address, whatever its scheme.
 
 ## Other rules that a user would notice
 - Every template that is named is read and checked, even in a branch that isn't taken.
@@ -75,8 +76,10 @@
   `data:` link.
 - A value that is part of a link can't be in a `.` or `..` of its path, even by being empty, as in
   `/{{ name }}.{{ type }}/`. A value that begins a link may hold them.
-- A value can't make part of a path into a host by leaving two slashes together at the start of a
-  link, as `/{{ a }}/b` and `https://{{ a }}/b` would if it's empty, or `{{ a }}/b` if it's `/`.
+- A value can't end between two of the slashes at the start of a link or after its scheme, as it would
+  in `/{{ a }}/b` or `file://{{ a }}/b` if it's empty, or in `{{ a }}/b` if it's `/`. Nor can it leave
+  one slash directly after `http:`, `https:`, `ftp:`, `ws:` or `wss:`, as in `ftp:{{ a }}/b`. In
+  `{{ a }}//b`, the template has written a host itself.
 - In a host, any character outside ASCII counts as a letter. A user's name before `@` isn't part of
   the host, and `https:a.test` has a host though it has no slashes.
 - A `ping` is escaped as one link, but no value can lengthen the host of any address in it.

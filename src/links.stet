@@ -98,17 +98,19 @@ fn Address.new(written: [u8], values: [LinkValue]) -> Address {
   address
 }
 
-// Where the host or the path begins. In `https:..`, a browser may read the rest as a relative link.
-fn Address.start(self) -> Size {
-  if scheme_of(@text) is some(scheme) and scheme is "http" | "https" { scheme.size + 1 } else { 0 }
+// The scheme, which is empty if there is none, and where the rest of the link begins.
+fn Address.scheme(self) -> (Text, Size) {
+  scheme = scheme_of(@text) else return ("", 0)
+  (scheme, scheme.size + 1)
 }
 
-// Whether a value ends between two of the slashes that begin the link. What follows them is then a
-// host, though the template wrote it as a path.
+// Whether a value ends just before one of the slashes that come before a host. That is then a host
+// though the template wrote it as a path, unless the template wrote all of a `//` itself.
 fn Address.leaves_site(self) -> Bool {
-  start = @start()
+  (scheme, start) = @scheme()
   end = @text.skip(start, slashes)
-  @values.any(value => start < value.end < end)
+  has_lone_slash = end == start + 1 and always_has_host(scheme)
+  @values.any(value => start < value.end < end or (has_lone_slash and value.end == start))
 }
 
 // Where a link's host is. The port, with its colon, is from `end` to `port_end`.
@@ -124,19 +126,15 @@ fn Address.host(self) -> Host? {
   Host { start, end: bracket + @text[bracket..port_end].find_or_end(':'), port_end }
 }
 
-// A host follows two slashes, but after some schemes a browser takes any number, even none.
 fn Address.after_host_slashes(self) -> Size? {
-  scheme = scheme_of(@text) else ""
-  start = if scheme.is_empty() { 0 } else { scheme.size + 1 }
+  (scheme, start) = @scheme()
   end = @text.skip(start, slashes)
-  has_host = match scheme {
-    "http" | "https" | "ftp" | "ws" | "wss" => true
-    "" => end >= 2
-    else => end == start + 2
-  }
-
+  has_host = if scheme.is_empty() { end >= 2 } else { always_has_host(scheme) or end == start + 2 }
   if has_host { end } else { none }
 }
+
+// A host follows two slashes, but after these schemes a browser takes any number, even none.
+fn always_has_host(scheme: Str) -> Bool { scheme is "http" | "https" | "ftp" | "ws" | "wss" }
 
 // Whether a value continues a name or a number in the host or the port, after the last dot that
 // the template put in the host.
@@ -162,7 +160,10 @@ fn is_in_name(byte: u8) -> Bool { byte.is_letter() or byte.is_digit() or byte >=
 // Whether a `.` or `..` in the path holds a value that should be only a part of the link.
 fn Address.leaves_folder(self) -> Bool {
   part_ends = Set.of(@values.filter(value => value.place is :link_part).map(value => value.end))
-  var start = @start()
+
+  // In `https:..`, a browser may read the rest as a relative link.
+  (scheme, after_scheme) = @scheme()
+  var start = if scheme is "http" | "https" { after_scheme } else { 0 }
   for name in @text[start..].cut('?').0.cut('#').0.split_in(slashes) {
     if is_dots(name) {
       for at in start..=start + name.size {
