@@ -90,6 +90,14 @@ test "an empty value can't make a path into a host, whatever the scheme" with sc
   })
 }
 
+test "data can't send a ping's second address to another site" with scenarios {
+  template = "<h1>Menu</h1>\n<a href=\"/\" ping=\"/count /\{\{ lang }}/\{\{ page }}\">Home</a>\n"
+  with_site(() => {
+    expect run_page(template, `{"lang": "", "page": "evil.test"}`)
+      == failure(1, "a.html:2: {another_site}: //evil.test")
+  })
+}
+
 test "a value is printed in a JSON string, and refused elsewhere in a script" with scenarios {
   with_site(() => {
     start = `<script type="application/json">["{{ name }}"`
