@@ -1,5 +1,6 @@
 // Each address in a ping is a link of its own.
 import json
+import ./scraps { Scrap, attribute_from, for_each_link, pattern_of, source_of }
 import ./sites { outcome_of }
 
 // Renders the ping with the value in place of each `$`, and returns it or the message.
@@ -19,4 +20,24 @@ test ping_from {
   "/count $", "javascript:f()"     => script
   "/count /users/$", "a/b"         => "/count /users/a%2Fb"
   "$ /count $ $", ""               => " /count  "
+}
+
+// Divides the template at its whitespace before it has any data, and renders each address as an
+// `href`.
+fn intended_ping(scraps: [Scrap]) -> Text? {
+  end = scraps.find_where(scrap => pattern_of([scrap]) is " " | "\n")
+    else return attribute_from("<a href", source_of(scraps))
+  first = try intended_ping(scraps[..end])
+  first + pattern_of([scraps[end]]) + try intended_ping(scraps[end + 1..])
+}
+
+test "each address in a ping is escaped and refused as it would be alone" {
+  set_time_limit(120s)
+  start: List<Scrap> = each([], [("/a?b", false), (" ", false)])
+  markup = ["/", "//a", "ftp:", "data:", ".", ",", " ", "&#10;"].map(text => (text, false))
+  values = ["", "..", "/", "/a b", "a, b", "javascript:a"].map(text => (text, true))
+  for_each_link(start, markup + values, 4, scraps => {
+    source = source_of(scraps)
+    expect (source, attribute_from("<a ping", source)) == (source, intended_ping(scraps))
+  })
 }
