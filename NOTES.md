@@ -10,7 +10,7 @@
 1. My data can never open a tag, close one, or get out of the attribute that I put it in.
 2. My data is escaped once, for the place where it lands, so a reader sees exactly what I gave,
    apart from CR and NUL, which are written as they are outside JSON.
-3. My data can never turn a link into a script, in a `srcset` or a redirect either.
+3. My data can never turn a link into a script, in a `srcset`, a `ping` or a redirect either.
 4. The most specific override of a block wins, and `{% parent %}` goes up exactly one level.
 5. A fragment that I pass to a component sees my variables, and never the component's.
 6. Every part of the page is traced to the template line that produced it.
@@ -82,7 +82,7 @@
   `{{ a }}//b`, the template has written a host itself.
 - In a host, any character outside ASCII counts as a letter. A user's name before `@` isn't part of
   the host, and `https:a.test` has a host though it has no slashes.
-- A `ping` is escaped as one link, but no value can lengthen the host of any address in it.
+- An empty value may leave one of a `ping`'s addresses empty.
 - In a `srcset`, `{{ a }},{{ b }}` is one address, since a browser needs whitespace to end one. An
   empty value can't leave a comma at either end of an address, as in `/w_9,{{ name }} 2x`.
 - An empty value can't be a refresh's delay. Only a `url=` that comes before the address counts, so a

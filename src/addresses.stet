@@ -2,15 +2,15 @@
 // judged as a link of its own.
 import html
 import ./escape { Place }
-import ./links { LinkValue, check_host, check_link, is_harmless }
+import ./links { LinkValue, check_link, is_harmless }
 import ./refusal { Refusal }
 
-// How a browser reads an attribute, and whether its values are escaped as if it were one link.
-pub table Syntax | first_stage: Stage | is_one_link: Bool {
-  link           | :last_address      | true
-  ping           | :before_word       | true
-  srcset         | :before_picture    | false
-  refresh        | :before_delay      | false
+// How a browser reads an attribute.
+pub table Syntax | first_stage: Stage {
+  link           | :last_address
+  ping           | :before_word
+  srcset         | :before_picture
+  refresh        | :before_delay
 }
 
 // What a browser is in the middle of, by the HTML standard's rules for each syntax.
@@ -91,9 +91,13 @@ pub fn Cursor.read_to_end(edit self, written: [u8]) {
 // How a value is escaped here. `earlier` has the values that are already in the attribute's links.
 pub fn Cursor.place(self, earlier: [LinkValue]) -> Place fails Refusal {
   match @stage {
-    :before_picture => if earlier.last()?.end == @at { :link_part } else { :whole_link }
+    :before_word | :before_picture => if earlier.last()?.end == @at {
+      :link_part
+    } else {
+      :whole_link
+    }
     :before_target => if earlier.is_empty() { :whole_link } else { :link_part }
-    :before_word | :word | :picture | :picture_comma | :last_address => :link_part
+    :word | :picture | :picture_comma | :last_address => :link_part
     :size | :parentheses | :before_delay | :delay => :attribute
     :quoted_target => fail Refusal.in_quoted_target
     :after_delay | :before_url | :after_u | :after_ur | :after_url | :without_url =>
@@ -127,11 +131,13 @@ data Span { start: Size, end: Size }
 // A refresh's address only counts if it follows `url=` with no quote.
 fn addresses(syntax: Syntax, written: [u8]) -> List<Span> {
   var cursor = Cursor.new(syntax), spans = List<Span>(), start: Size = 0
+  if syntax is :ping { spans.push(Span { start, end: start }) }
   while cursor.at < written.size {
     cursor.step(written)
     match cursor.stage {
-      // Like an `href`, a refresh's address may be empty, or begin with spaces.
-      :before_target if spans.is_empty() => {
+      // Like an `href`, a ping's or a refresh's address may be empty, and a refresh's may begin
+      // with spaces.
+      :before_word | :before_target if syntax is :ping or spans.is_empty() => {
         start = cursor.at
         spans.push(Span { start, end: start })
       }
@@ -150,7 +156,7 @@ fn addresses(syntax: Syntax, written: [u8]) -> List<Span> {
 
 // Whether each of the values is in an address that isn't a script.
 pub spec fn are_harmless(syntax: Syntax, written: [u8], values: [LinkValue]) -> Bool {
-  if syntax.is_one_link { return is_harmless(written) }
+  if syntax is :link { return is_harmless(written) }
   if written.size > 1 << 48 { return false }  // No page is that long.
   if addresses(syntax, written) returns spans {
     return every value in values {
@@ -172,8 +178,7 @@ fn Span.holds(self, value: LinkValue) -> Bool { @start <= value.start <= value.e
 pub fn check_addresses(syntax: Syntax, written: [u8], values: [LinkValue]) fails Refusal {
   claim if succeeds { are_harmless(syntax, written, values) }
 
-  if syntax is :ping { check_ping_hosts(written, values) }
-  if syntax.is_one_link { return check_link(written, values) }
+  if syntax is :link { return check_link(written, values) }
   spans = addresses(syntax, written)
   var done: Size = 0
   for span in spans {
@@ -189,16 +194,6 @@ pub fn check_addresses(syntax: Syntax, written: [u8], values: [LinkValue]) fails
   // Only an empty value can be outside every address, by what the template put after it.
   if done < values.size {
     fail if syntax is :refresh { Refusal.in_quoted_target } else { Refusal.empty_picture }
-  }
-}
-
-fn check_ping_hosts(written: [u8], values: [LinkValue]) fails Refusal {
-  filled = values.filter(value => value.start < value.end)
-  var done: Size = 0
-  for span in addresses(:ping, written) {
-    held = span.first_values(filled[done..])
-    check_host(written[span.start..span.end], held)
-    done += held.size
   }
 }
 

@@ -61,11 +61,6 @@ fn check_destination(written: [u8], values: [LinkValue]) fails Refusal {
   if link.leaves_folder() { fail Refusal.leaves_folder }
 }
 
-// Judges only the host, for an address that gets the other checks as part of a longer link.
-pub fn check_host(written: [u8], values: [LinkValue]) fails Refusal {
-  if Address.new(written, values).lengthens_host() { fail Refusal.lengthens_host }
-}
-
 // A link as a browser reads it, and where each value is in that.
 type Address { text: Text, values: List<LinkValue> }
 

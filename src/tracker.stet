@@ -133,7 +133,7 @@ pub fn Tracker.read_value(edit self, value: [u8]) -> (Place, List<u8>) fails Ref
   if place is :json_string(hazards) { return (place, @read_json_value(hazards.value, value)) }
   if @mode is :quoted_value(_) {
     if @attribute == "content" and @http_equiv is none { @has_early_content = true }
-    if not @syntax().is_one_link {
+    if @syntax() is not :link {
       cursor = @cursor_at_end()
       cursor.check_value(place, value)
       @cursor = cursor
@@ -500,7 +500,7 @@ fn Tracker.cursor_at_end(self) -> Cursor {
 
 fn Tracker.place_in_attribute(self) -> Place {
   if @is_in_http_equiv() { fail Refusal.in_http_equiv }
-  if not @syntax().is_one_link { return @cursor_at_end().place(@link_values) }
+  if @syntax() is not :link { return @cursor_at_end().place(@link_values) }
   match attribute_kind(@tag, @attribute) {
     :plain => :attribute
     :link => if @link_values.is_empty() and @recent.all(is_space) {
@@ -534,6 +534,6 @@ table kind_by_name(tag: Str, attribute: Str) -> AttributeKind {
   "script" or "base" or "embed" | "src" or "href" or "xlink:href" => :script_link
   "object"                      | "data" or "codebase"            => :script_link
   _                             | "href" or "xlink:href" or "src" or "action" or "formaction" => :link
-  _                             | "cite" or "poster" or "background" or "longdesc" or "manifest" or "ping" => :link
+  _                             | "cite" or "poster" or "background" or "longdesc" or "manifest" => :link
   _                             | _                               => :plain
 }

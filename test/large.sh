@@ -44,6 +44,10 @@ expect_equal "$(run render site dots --data dots.json | tr -d ./)" '<a href="?">
 echo '<img srcset="{% for row in rows %}/{{ row }} {{ loop.index }}w, {% endfor %}">' > site/srcset
 expect_equal "$(run render site srcset --data rows.json | grep -o '/a%26b [0-9]*w' | wc -l)" 199999
 
+# One ping with an address for every row, and an empty one.
+echo '<a ping="{% for row in rows %}{{ row }} {{ "" }} {% endfor %}">' > site/ping
+expect_equal "$(run render site ping --data rows.json | grep -oF 'a&amp;b' | wc -l)" 199999
+
 # A refresh with a value for every row in its delay, and again in its address.
 each_row() { echo "{% for row in rows %}$1{% endfor %}"; }
 echo "<meta http-equiv=refresh content='$(each_row '{{ 0 }}');url=$(each_row '/{{ row }}')'>" > site/refresh
