@@ -430,3 +430,59 @@ test "the example's plan builds its site" with scenarios {
     )
   })
 }
+
+fn not_html(source: Str) -> Text {
+  "stencil: {source}: a value can't go in a .js, .mjs, .css or .json page, where HTML's escapes don't work"
+}
+
+test "a value can't run as code in a script that is rendered alone" with scenarios {
+  with_site(() => {
+    write_file("site/app.js", "// The page.\nvar page = \{\{ 'alert(1)' }};\n")
+    expect run_command("render site app.js")
+      == CommandResult { exit_code: 1, stderr: "{not_html("app.js:2")}\n" }
+  })
+}
+
+test "a plan can't put a value in a JSON file" with scenarios {
+  with_blog(() => {
+    write_file(
+      "t/site.plan",
+      """
+        \{% page "a.html" %}index.html\{% endpage %}
+        \{% page "search.txt" %}search.JSON\{% endpage %}
+        """,
+    )
+    write_file("t/a.html", "<h1>\{\{ title }}</h1>\n")
+    write_file("t/search.txt", "[\n\"\{\{ title }}\"\n]\n")
+    write_file("d.json", `{"title": "Ann's"}`)
+    outcome = run_without_changes(build_blog)
+    expect outcome.exit_code == 1 and outcome.stderr.starts_with(not_html("search.txt:2"))
+  })
+}
+
+test "a stylesheet with no value is built, and so is a page with any other name" with scenarios {
+  with_blog(() => {
+    write_file(
+      "t/site.plan",
+      """
+        \{% page "site.css" %}site.css\{% endpage %}
+        \{% page "feed.xml" %}feed.xml\{% endpage %}
+        \{% page "a.html" %}\{\{ slug }}/index.html\{% endpage %}
+        """,
+    )
+    style = "@media print\{ #nav\{display:none}}\n"
+    write_file(
+      "t/site.css",
+      "\{# for paper #}\n\{% if plain %}\n{style}\{% else %}\{\{ title }}\{% endif %}",
+    )
+    write_file("t/feed.xml", "<feed><title>\{\{ title }}</title></feed>\n")
+    write_file("t/a.html", `{% component "b.js" x=title %}{% endcomponent %}`)
+    write_file("t/b.js", `<p>{{ x }}</p>`)
+    write_file("d.json", `{"title": "Ann's", "slug": "node.js", "plain": true}`)
+    expect run_command(build_blog)
+      == CommandResult { stdout: "wrote site.css\nwrote feed.xml\nwrote node.js/index.html\n" }
+    expect read_file("www/site/site.css") == style
+    expect read_file("www/site/feed.xml") == "<feed><title>Ann&#39;s</title></feed>\n"
+    expect read_file("www/site/node.js/index.html") == "<p>Ann&#39;s</p>"
+  })
+}
