@@ -486,3 +486,46 @@ test "a stylesheet with no value is built, and so is a page with any other name"
     expect read_file("www/site/node.js/index.html") == "<p>Ann&#39;s</p>"
   })
 }
+
+// Each of these puts a value in the page, from the second line of the template `inner`.
+const ways_in = [
+  `{% extends "inner" %}`,
+  `{% component "inner" %}{% endcomponent %}`,
+  `{% for x in xs %}a < b{% component "inner" %}{% endcomponent %}{% endfor %}`,
+]
+
+test "every command refuses a value just when the page's name isn't HTML's" with scenarios {
+  (name, is_html) = each(
+    ("a.js", false),
+    ("a.html.MJS", false),
+    ("in/a.Css", false),
+    (".json", false),
+    ("a.js.html", true),
+    ("a.css/json", true),
+    ("a.jsonp", true),
+    ("a.cjs", true),
+  )
+  value = each("1", "''")
+
+  // A plan's page goes by its path, whatever its template is called.
+  template = if is_html { "page.js" } else { "page.html" }
+  with_site(() => {
+    write_file("d.json", `{"xs": [1]}`)
+    write_file("site/inner", "\n\{\{ {value} }}")
+    write_file("site/plan", "\{% page '{template}' %}{name}\{% endpage %}")
+    for way in ways_in {
+      for file in [name, template] { write_file("site/{file}", way) }
+      for command in [
+        "render site {name}",
+        "explain site {name}",
+        "render site plan --page {name}",
+        "explain site plan --page {name}",
+        "build site plan -o www",
+      ] {
+        outcome = run_command("{command} -d d.json")
+        expect (command, outcome.exit_code) == (command, if is_html { 0 } else { 1 })
+        expect is_html or (outcome.stdout == "" and outcome.stderr.starts_with(not_html("inner:2")))
+      }
+    }
+  })
+}
