@@ -89,6 +89,8 @@
   value is refused in `0;/go?url={{ to }}`. Outside a `<meta>`, `http-equiv` is an ordinary
   attribute.
 - Data may be the whole address of a `<link>` or an `<iframe>`.
+- A `.js`, `.mjs`, `.css` or `.json` page refuses a value once it's reached, even an empty one or a
+  string in `{{ … }}`. The name that `render --out` saves it under makes no difference.
 - A page can't end inside a tag, a comment, a script, a style, a title or a textarea. Nothing
   ends a `<plaintext>`, so a page can't have one.
 - A template's name can't have `.` or `..` as a part, or follow a link out of the folder.

@@ -62,7 +62,7 @@ const poisons = [
 // Tries to write the next value after each scrap of markup, and goes on if that's refused.
 fn page_with_values(scraps: [Str], values: [Str]) -> Page {
   origin = Origin { source: Source { template: Frozen.of("page"), line: 1 } }
-  var page = Page.new()
+  var page = Page.new("a.html")
   for index, scrap in scraps {
     page.add_markup(scrap, origin)
     page.add_value(values[index], origin) catch _ {}

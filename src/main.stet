@@ -93,7 +93,7 @@ fn run(options: Options) fails Failure | Problem | Unreadable | io.Error {
   // What is written is the rendered page itself, or an explanation.
   claim before write(_, bytes) {
     options.command is :explain(_, _, _)
-      or any render(_, _, _, _) returned page { bytes == page.bytes }
+      or any render(_, _, _, _, _) returned page { bytes == page.bytes }
   }
 
   // A build makes and changes nothing until all its pages have been rendered, and saves just those.
@@ -127,7 +127,7 @@ fn one_page(folder: Path, name: Str, path: Text?, data: cli.File?) -> (List<Text
   variables = read_data(data)
   wanted = path else {
     library = Library.load(name, source => read_template(folder, source))
-    return (library.names(), render(library, name, variables))
+    return (library.names(), render(library, name, name, variables))
   }
 
   site = Site.load(name, variables, source => read_template(folder, source))

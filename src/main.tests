@@ -341,6 +341,7 @@ test "a build never replaces an input" with scenarios {
     write_plan(["b.html", "a.html"])
     expect run_without_changes("build t site.plan --out t")
       == failure(2, "t/a.html is one of the inputs")
+    write_file("t/base.html", "A page named d.json can't hold a value.")
     for input in ["d.json", "t/site.plan", "t/base.html"] {
       write_plan(["first", input])
       write_file("t/a.html", `{% extends "base.html" %}`)

@@ -5,9 +5,9 @@ part of render
 // A template that has one has no meaning.
 pub data Mistake {}
 
-pub spec fn meaning(library: Library, page_name: Str, variables: Variables, trail: Trail) -> [Input]
+pub spec fn meaning(library: Library, template: Str, variables: Variables, trail: Trail) -> [Input]
     fails Mistake {
-  if library.lineage(page_name) returns lineage {
+  if library.lineage(template) returns lineage {
     scope = Scope { lineage, variables, trail }
     return Setting { library, room: max_tag_depth, scope }.template(0, trail)
   }
@@ -178,6 +178,7 @@ spec fn Renderer.at(self, scope: Scope) -> Setting {
 // Whether these inputs have gone to the page since `before`, and nothing else has changed.
 spec fn Renderer.added(self, before: Renderer, inputs: [Input]) -> Bool {
   @page.inputs == before.page.inputs + inputs
+    and @page.is_html == before.page.is_html
     and @room == before.room
     and identical(@library, before.library)
     and (@page.is_tracked() or not before.page.is_tracked())

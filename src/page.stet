@@ -1,6 +1,7 @@
 // The page as it's written. Every byte goes through here, and is stored with its origin.
 import ./escape { Place, escaped, is_allowed }
 import ./origin { Origin, Problem }
+import ./refusal { Refusal }
 import ./tracker { Tracker, is_harmless_link }
 
 pub type Content = markup | value(Place)
@@ -24,7 +25,13 @@ pub spec fn is_written(bytes: [u8], piece: Piece, given: Input) -> Bool {
   }
 }
 
+// Whether a page with this name is taken for HTML.
+pub fn is_html_name(name: Str) -> Bool {
+  name.cut_last('.').1?.lower_ascii() is not some("js" | "mjs" | "css" | "json")
+}
+
 pub type Page {
+  pub readonly is_html: Bool,
   pub readonly bytes: List<u8> = [],
   pub readonly pieces: List<Piece> = [],
   pub readonly inputs: ProofOnly<List<Input>> = proof_only([]),
@@ -40,6 +47,9 @@ pub type Page {
   // Each piece is one input.
   claim @inputs.size == @pieces.size
     and every i in 0..@pieces.size { is_written(@bytes, @pieces[i], @inputs[i]) }
+
+  // Only HTML holds any data.
+  claim @is_html or every given in @inputs { not given.is_value }
 
 // Outside JSON, whatever could open a tag or leave an attribute was written by a template, and not
 // by data.
@@ -69,10 +79,10 @@ pub spec fn Page.has_harmless_links(self) -> Bool {
   }
 }
 
-pub fn Page.new() -> Page {
+pub fn Page.new(name: Str) -> Page {
   claim result.is_tracked() and result.inputs.is_empty()
 
-  Page { tracker: Tracker.new() }
+  Page { is_html: is_html_name(name), tracker: Tracker.new() }
 }
 
 // Adds a template's own text, as it is.
@@ -96,6 +106,7 @@ pub fn Page.add_value(edit self, value: [u8], origin: Origin) fails Problem {
   claim every i in (old @bytes.size)..@bytes.size { is_allowed((old @tracker).place(), @bytes[i]) }
   claim @tracker.mode == old @tracker.mode
 
+  if not @is_html { fail origin.problem(Refusal.not_html.message()) }
   (place, bytes) = @tracker.read_value(value) catch refusal {
     fail origin.problem(refusal.message())
   }
@@ -105,6 +116,7 @@ pub fn Page.add_value(edit self, value: [u8], origin: Origin) fails Problem {
 
 fn Page.add(edit self, bytes: [u8], content: Content, origin: Origin, text: ProofOnly<List<u8>>) {
   proved require bytes == if content is :value(place) { escaped(place, text) } else { text }
+  proved require @is_html or content is :markup
   claim @bytes == old @bytes + bytes and identical(@tracker, old @tracker)
   claim @inputs == old @inputs + input(text, content is :value(_), origin)
   claim @pieces

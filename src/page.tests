@@ -4,7 +4,7 @@ import ./sites { outcome_of }
 fn on_line(line: Int) -> Origin { Origin { source: Source { template: Frozen.of("a"), line } } }
 
 test "each byte belongs to the line that added it" {
-  var page = Page.new()
+  var page = Page.new("a.html")
   page.add_markup("<b>", on_line(1))
   page.add_value("", on_line(2))
   page.add_value("<", on_line(3))
@@ -18,7 +18,7 @@ test "each byte belongs to the line that added it" {
 }
 
 test "a refused value is blamed on its line, with the way there" {
-  var page = Page.new()
+  var page = Page.new("a.html")
   page.add_markup("<", on_line(1))
   origin = Origin { ..on_line(2), trail: on_line(9).follow(:slot("top")) }
   message = {
@@ -34,7 +34,7 @@ test "a refused value is blamed on its line, with the way there" {
 }
 
 test "a page can't end in a link that hasn't been checked" {
-  var page = Page.new()
+  var page = Page.new("a.html")
   page.add_markup(`<a href="`, on_line(1))
   page.add_value("javascript:x", on_line(1))
   expect page.check_end() fails Problem {

@@ -1,6 +1,7 @@
 // Why a value can't be written where a template puts it.
 
 pub type Refusal =
+  | not_html
   | in_tag
   | in_comment
   | in_unquoted_attribute(Text)
@@ -26,6 +27,8 @@ pub type Refusal =
 
 pub fn Refusal.message(self) -> Text {
   match self {
+    :not_html =>
+      "a value can't go in a .js, .mjs, .css or .json page, where HTML's escapes don't work"
     :in_tag => "a value can't follow `<`, or name a tag or an attribute"
     :in_comment => "a value can't go in an HTML comment or declaration"
     :in_unquoted_attribute(name) => "put quotes around the {name} attribute, since it holds a value"

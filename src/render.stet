@@ -5,21 +5,29 @@ import ./expression { Expression }
 import ./library { Library }
 import ./lineage { Lineage }
 import ./origin { Origin, Problem, Source, Trail }
-import ./page { Input, Page, input }
+import ./page { Input, Page, input, is_html_name }
 import ./template { Branch, Call, Fragments, Loop, Node }
 import ./value { Value, Variables, describe }
 
-// `trail` is what led to the page, if a plan asked for it.
-pub fn render(library: Library, page_name: Str, variables: Variables, trail: Trail = none) -> Page
-    fails Problem {
+// If a plan asked for the page, `page_name` is its path, and `trail` is what led to it.
+pub fn render(
+  library: Library,
+  template: Str,
+  page_name: Str,
+  variables: Variables,
+  trail: Trail = none,
+) -> Page fails Problem {
   claim if succeeds {
-    result.inputs == meaning(library, page_name, variables, trail)
+    result.inputs == meaning(library, template, variables, trail)
   }
 
   claim if succeeds { result.is_tracked() and result.has_harmless_links() }
+  claim if succeeds and not is_html_name(page_name) {
+    every given in result.inputs { not given.is_value }
+  }
 
-  var renderer = Renderer { library, page: Page.new() }
-  renderer.template(Scope { lineage: library.lineage(page_name), variables, trail })
+  var renderer = Renderer { library, page: Page.new(page_name) }
+  renderer.template(Scope { lineage: library.lineage(template), variables, trail })
   renderer.page.check_end()
   take renderer.page
 }

@@ -23,7 +23,7 @@ pub fn Site.sources(self) -> List<Text> { @library.names() + [@plan_name] }
 
 pub fn Site.page(self, entry: Entry) -> Page fails Problem {
   trail = entry.origin.follow(:page(entry.template))
-  render(@library, entry.template, entry.variables, trail) catch problem {
+  render(@library, entry.template, entry.path.text, entry.variables, trail) catch problem {
     fail problem.origin.problem("{problem.message} (in the page \"{entry.path.text}\")")
   }
 }

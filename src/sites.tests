@@ -14,7 +14,7 @@ pub fn page_of(templates: [(Str, Str)], data: Str) -> Page {
     copy found.1
   })
 
-  render(library, page_name, Variables.parse(data))
+  render(library, page_name, page_name, Variables.parse(data))
 }
 
 // Returns the page's text, or the message if it's refused.
