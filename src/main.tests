@@ -530,3 +530,18 @@ test "every command refuses a value just when the page's name isn't HTML's" with
     }
   })
 }
+
+test "minified CSS can't swallow the page up to a later comment" with scenarios {
+  template = """
+    <style>@media print\{#nav\{display:none}}</style>
+    <h1>Hello</h1>
+    \{# note #}
+    <style>p\{margin:0}</style>
+    """
+  with_site(() => {
+    expect run_page(template) == failure(
+      1,
+      "a.html:1: this comment holds another \{#; if it isn't a comment, put it in `verbatim`",
+    )
+  })
+}

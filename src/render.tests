@@ -20,7 +20,7 @@ test shown {
   ""                          => ""
   "\u{feff}é \{ }} \{"        => "é \{ }} \{"
   `a{# {{ x }} #}b{{ "}}" }}` => "ab}}"
-  "a\n\{# open"               => "page:2: this comment has no closing #}"
+  "a\n\{# open"               => "page:2: this comment has no closing #}; if it isn't a comment, put it in `verbatim`"
   "a\n\n\{\{ x y }}"          => "page:3: expected `}}`"
   "a\n<script>\n"             => "page:2: the page ends inside <script>"
 }
