@@ -1,5 +1,5 @@
 // The proofs begin with parsed templates. This tests the lines that the lexer gives them.
-import ./sites { page_of }
+import ./sites { outcome_of, page_of }
 
 // Each `@` becomes the number of the line that it's on.
 table Scrap  | text: Str {
@@ -45,4 +45,27 @@ test "each piece is on the line that it names, whatever whitespace is dropped" (
   }
 
   expect found == numbers
+}
+
+// What an author writes, and what they mean the page to show of it.
+table Meant     | written: Str                                 | shown: Str {
+  text          | "a\nb"                                       | "a\nb"
+  braces        | "\{ #a\{}}"                                  | "\{ #a\{}}"
+  comment       | "\{# a\n\{ # #}"                             | ""
+  empty_comment | "\{##}"                                      | ""
+  brace_comment | "\{#f() \{#}"                                | ""
+  kept_css      | "\{% verbatim %}p\{#a\{}}\{% endverbatim %}" | "p\{#a\{}}"
+  bare_css      | "p\{#a\{}}"                                  | "p\{#a\{}}"
+}
+
+test "a page has all its author's text, or is refused where CSS looks like a comment" (
+  parts: List<Meant>,
+) {
+  outcome = outcome_of([("page", "a" + parts.map(part => part.written).join(""))])
+  if parts.find(:bare_css) is some(index) {
+    line = 1 + parts[..index].sum(part => part.written.count("\n"))
+    expect outcome.starts_with("page:{line}: this comment ") and outcome.contains("`verbatim`")
+  } else {
+    expect outcome == "a" + parts.map(part => part.shown).join("")
+  }
 }
