@@ -96,6 +96,7 @@
 - A template's name can't have `.` or `..` as a part, or follow a link out of the folder.
 - `render --out` can't be the data file or a template that the page uses. With `--page`, and for a
   built page, that goes for the plan and every template that it leads to, reached or not.
+- A comment may end with a brace, as in `{# f() {#}`, since that `#` belongs to its end.
 - A byte-order mark at the start of a template is dropped.
 - To keep within the stack, tags and expressions nest 200 deep in a template, data 1,000 deep, and
   rendering 3,000 tags deep. Anything deeper is an error.

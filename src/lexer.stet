@@ -168,8 +168,9 @@ fn Lexer.add(edit self, offset: Size, take kind: Kind) {
 fn parse_markup(edit input: Scanner, dialect: Dialect) -> Markup {
   start = input.offset()
   if input.eat("\{#") {
-    _ = input.eat_until_text("#}")
-    if not input.eat("#}") { fail input.error_at(start, "this comment has no closing #}") }
+    comment = input.eat_until_text("#}")
+    if not input.eat("#}") { fail comment_error(input, start, "has no closing #}") }
+    if comment.contains("\{#") { fail comment_error(input, start, "holds another \{#") }
     return :comment
   }
 
@@ -185,6 +186,11 @@ fn parse_markup(edit input: Scanner, dialect: Dialect) -> Markup {
   end = if is_print { "}}" } else { "%}" }
   if not input.eat_token("-{end}") { input.expect_token(end) }
   markup
+}
+
+// Minified CSS such as `@media print{#nav{…}}` looks like the start of a comment.
+fn comment_error(input: Scanner, start: Size, fault: Str) -> ParseError {
+  input.error_at(start, "this comment {fault}; if it isn't a comment, put it in `verbatim`")
 }
 
 fn parse_tag(edit input: Scanner, dialect: Dialect) -> Markup {
