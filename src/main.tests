@@ -545,3 +545,13 @@ test "minified CSS can't swallow the page up to a later comment" with scenarios 
     )
   })
 }
+
+test "a % in a link can't eat a value, and the value's own line is named" with scenarios {
+  with_site(() => {
+    expect run_page("<p>\n<a href=\"/find?like=%\{\{ q }}%\n\">Find</a>\n", `{"q": "cafe"}`)
+      == failure(
+        1,
+        "a.html:2: this value would continue the `%` before it in the link; write that as `%25`",
+      )
+  })
+}
