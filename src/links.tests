@@ -2,7 +2,7 @@ import html
 import json
 import url
 import ./origin { Problem }
-import ./scraps { Scrap, for_each_link }
+import ./scraps { Scrap, for_each_link, source_of }
 import ./sites { outcome_of, page_of }
 
 fn shown(template: Str, value: Str) -> Text {
@@ -313,4 +313,50 @@ test "a value can't lengthen the host of any address in a ping" {
   template = "<a ping='{before}//cdn$.a.test/$ \{\{ \"\" }}{after}'>"
   expect shown(template.replace("$", `{{ x }}`), "2")
     == template.replace("$", "2").replace(`{{ "" }}`, "")
+}
+
+// What a server reads from the query that a link ends with. It keeps a `%` that begins no escape.
+fn query_of(link: [Scrap]) -> List<u8> {
+  text = html.unescape_attribute(link.map(scrap => scrap.0).join("")).replace("\n", "")
+  url.parse_query_bytes(text.cut('?').1 else "", :ampersand)[0].value
+}
+
+// Whether a server would misread some text in the place of a value that is part of the link.
+fn may_be_misread(link: [Scrap]) -> Bool {
+  for index in 1..link.size {
+    before = link[..index]
+    if link[index].1 and query_of(before + [("cafe", true)]) != concat([query_of(before), "cafe"]) {
+      return true
+    }
+  }
+
+  false
+}
+
+test "every kind of link refuses a value just where a server could misread it" {
+  set_time_limit(120s)
+
+  // A browser ignores a line break in an address, unless it's in a list of them.
+  (opening, gap) = each(
+    (`<a href="`, "\n"),
+    (`<embed src="/?`, "\n"),
+    (`<meta http-equiv=refresh content="0;url=`, "\n"),
+    (`<a ping="/a% `, ""),
+    (`<img srcset="/a% 1x,`, ""),
+  )
+  starts: List<Scrap> = [("/?q=", false), ("/?q=%", true), ("/?q=%2", true)]
+  start = starts[each(0..if opening.starts_with("<embed") { 1 } else { 3 })]
+  markup = ["%", "&percnt;", "2", "F", "&#97;", "g", gap].map(text => (text, false))
+  values = ["", "cafe"].map(text => (text, true))
+  for_each_link([start], markup + values, 4, link => {
+    template = "{opening}{source_of(link)}\">"
+    outcome = shown(template, "")
+    is_right = if may_be_misread(link) {
+      outcome.contains("`%25`")
+    } else {
+      outcome.starts_with(opening)
+    }
+
+    expect (template, is_right) == (template, true)
+  })
 }
