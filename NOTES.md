@@ -25,6 +25,7 @@
 12. A built page is exactly what `render --page` prints.
 13. A JSON reader finds exactly the text that I gave, in the string where I put it.
 14. My data can't make a path into a host, in any address, whatever its scheme.
+15. Whoever decodes a link finds exactly the value that I put in as part of it.
 
 ## Other rules that a user would notice
 - Every template that is named is read and checked, even in a branch that isn't taken.
@@ -80,6 +81,8 @@
   in `/{{ a }}/b` or `file://{{ a }}/b` if it's empty, or in `{{ a }}/b` if it's `/`. Nor can it leave
   one slash directly after `http:`, `https:`, `ftp:`, `ws:` or `wss:`, as in `ftp:{{ a }}/b`. In
   `{{ a }}//b`, the template has written a host itself.
+- The `%` that a value can't follow in a link may be a character reference, or come from the value that
+  begins the link. A tab or a line break after it makes no difference, unless that ends the address.
 - In a host, any character outside ASCII counts as a letter. A user's name before `@` isn't part of
   the host, and `https:a.test` has a host though it has no slashes.
 - An empty value may leave one of a `ping`'s addresses empty.

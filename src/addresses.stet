@@ -66,8 +66,17 @@ table stage_after(stage: Stage, byte: u8) -> Stage {
   _                                       | _                  => :without_url
 }
 
+// How much of an escape such as `%2f` a link ends with.
+type OpenEscape = nothing | percent | first_digit
+
+table open_escape_after(open: OpenEscape, byte: u8) -> OpenEscape {
+  _        | '%'                    => :percent
+  :percent | '0'..='9' or 'a'..='f' => :first_digit
+  _        | _                      => :nothing
+}
+
 // How far an attribute has been read, so that each of its values needn't read it all again.
-pub type Cursor { at: Size, stage: Stage }
+pub type Cursor { at: Size, stage: Stage, open_escape: OpenEscape = :nothing }
 
 pub fn Cursor.new(syntax: Syntax) -> Cursor { Cursor { at: 0, stage: syntax.first_stage } }
 
@@ -82,6 +91,12 @@ fn Cursor.step(edit self, written: [u8]) {
   }
 
   @stage = stage_after(@stage, if byte.is_space() { ' ' } else { byte.lower_ascii() })
+
+  // A browser ignores tabs and line breaks in an address, where they don't end it.
+  is_ignored = @stage is :last_address and byte is '\t' | '\n' | '\r'
+  if not is_ignored {
+    @open_escape = open_escape_after(@open_escape, byte.lower_ascii())
+  }
 }
 
 pub fn Cursor.read_to_end(edit self, written: [u8]) {
@@ -107,6 +122,7 @@ pub fn Cursor.place(self, earlier: [LinkValue]) -> Place fails Refusal {
 
 // Fails if the value isn't the kind of thing that belongs here.
 pub fn Cursor.check_value(self, place: Place, value: [u8]) fails Refusal {
+  if place is :link_part and @open_escape is not :nothing { fail Refusal.in_percent_escape }
   match @stage {
     :before_picture if place is :whole_link and is_list(value) => fail Refusal.lists_pictures
     :size | :parentheses if not value.all(byte => byte is '0'..='9' | '.') =>

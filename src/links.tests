@@ -156,7 +156,14 @@ fn misjudged(
   var templates = List<Text>()
   for_each_link(start, scraps, 4, link => {
     outcome = shown(template_of(link), "")
-    is_right = if is_harmful(link) { outcome.contains(message) } else { outcome.starts_with("<a") }
+    is_right = if may_be_misread(link) {
+      outcome.contains("`%25`")
+    } else if is_harmful(link) {
+      outcome.contains(message)
+    } else {
+      outcome.starts_with("<a")
+    }
+
     if not is_right and templates.size < 5 { templates.push(template_of(link)) }
   })
 
@@ -315,17 +322,17 @@ test "a value can't lengthen the host of any address in a ping" {
     == template.replace("$", "2").replace(`{{ "" }}`, "")
 }
 
-// What a server reads from the query that a link ends with. It keeps a `%` that begins no escape.
-fn query_of(link: [Scrap]) -> List<u8> {
+// What a server reads from a link. It keeps a `%` that begins no escape.
+fn decoded(link: [Scrap]) -> List<u8> {
   text = html.unescape_attribute(link.map(scrap => scrap.0).join("")).replace("\n", "")
-  url.parse_query_bytes(text.cut('?').1 else "", :ampersand)[0].value
+  url.parse_query_bytes("q={text}", :ampersand)[0].value
 }
 
 // Whether a server would misread some text in the place of a value that is part of the link.
 fn may_be_misread(link: [Scrap]) -> Bool {
   for index in 1..link.size {
     before = link[..index]
-    if link[index].1 and query_of(before + [("cafe", true)]) != concat([query_of(before), "cafe"]) {
+    if link[index].1 and decoded(before + [("cafe", true)]) != concat([decoded(before), "cafe"]) {
       return true
     }
   }

@@ -11,6 +11,7 @@ pub type Refusal =
   | in_json_escape
   | in_script_marker
   | in_reference
+  | in_percent_escape
   | after_disputed(Text)
   | chooses_script(Text)
   | unsafe_scheme(Text)
@@ -39,6 +40,8 @@ pub fn Refusal.message(self) -> Text {
     :in_script_marker =>
       "an empty value can't be in the middle of a `</script>`, `<!--`, `<script>` or `-->`"
     :in_reference => "this value would continue the `&` before it; write that as `&amp;`"
+    :in_percent_escape =>
+      "this value would continue the `%` before it in the link; write that as `%25`"
     :after_disputed(part) =>
       "a value can't follow the markup in {part}, which a browser may read as either text or tags"
     :chooses_script(tag) => "a value can't choose the address in <{tag}>, so it has to follow a `?`"

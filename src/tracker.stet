@@ -59,7 +59,7 @@ pub type Tracker {
   is_in_reference: Bool = false,
   drops_line_break: Bool = false,  // whether the last byte ended a start tag such as <pre>
   link_values: List<LinkValue> = [],  // the values in `recent` that are in a link
-  cursor: Cursor? = none,  // at the latest value in `recent`, if that is more than a link
+  cursor: Cursor? = none,  // at the latest value in `recent`, if that holds any addresses
   nesting: Nesting = Nesting.new(),
   doubts: Doubts = Doubts.new(),
   // Every byte that has been read, and the finished links that hold values.
@@ -133,7 +133,7 @@ pub fn Tracker.read_value(edit self, value: [u8]) -> (Place, List<u8>) fails Ref
   if place is :json_string(hazards) { return (place, @read_json_value(hazards.value, value)) }
   if @mode is :quoted_value(_) {
     if @attribute == "content" and @http_equiv is none { @has_early_content = true }
-    if @syntax() is not :link {
+    if place is :link_part or @syntax() is not :link {
       cursor = @cursor_at_end()
       cursor.check_value(place, value)
       @cursor = cursor

@@ -178,8 +178,18 @@ test "nor can it with the help of the template or another value" {
   expect link_from("/files/$.$/edit", ["", each(".", "")]) fails :leaves_folder
   expect link_from("/compare/$..$", ["", ""]) fails :leaves_folder
   expect link_from("/users/.$/edit", ["."]) fails :leaves_folder
-  expect link_from("/users/%$/edit", ["2e"]) fails :leaves_folder
+  expect link_from("/users/%$/edit", ["2e"]) fails :in_percent_escape
+  expect link_from("/users/%2e$/edit", ["."]) fails :leaves_folder
   expect link_from(each("/users/\n$", "/users&#47;$", "/users\\$", "https:$"), [
     "..",
   ]) fails :leaves_folder
+}
+
+test "a value can follow a % that is written out, or that isn't in its link" {
+  expect link_from("/find?like=%25$%25", ["cafe"]) == "/find?like=%25cafe%25"
+
+  var tracker = Tracker.new()
+  tracker.read(each("100%", `<a href="%" title="%2`, "<a ping='%\n", `<a href="%" src="`))
+  expect tracker.read_value("") succeeds
+  expect tracker.read_value("cafe").1 == "cafe".bytes
 }
