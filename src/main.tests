@@ -555,3 +555,35 @@ test "a % in a link can't eat a value, and the value's own line is named" with s
       )
   })
 }
+
+test "a pasted address loses the whitespace at its ends, and a later value doesn't" with scenarios {
+  template = """
+    <a href="\{\{ u }}" ping="/count?a=1 \{\{ u }} /users/\{\{ id }}/seen">Go</a>
+    <img srcset="\{\{ u }} 2x">
+    <a href="/find?like=%25\{\{ q }}%25" title="100%\{\{ q }}">Find</a>
+    <a href="ftp://\{\{ host }}/\{\{ id }}">Get it</a>
+    """
+  data = `{"u": " \thttps://x.test/a b\r\n", "id": "a/b", "q": " cafe ", "host": "x.test"}`
+  page = """
+    <a href="https://x.test/a%20b" ping="/count?a=1 https://x.test/a%20b /users/a%2Fb/seen">Go</a>
+    <img srcset="https://x.test/a%20b 2x">
+    <a href="/find?like=%25%20cafe%20%25" title="100% cafe ">Find</a>
+    <a href="ftp://x.test/a%2Fb">Get it</a>
+    """
+  with_site(() => {
+    expect run_page(template, data) == CommandResult { stdout: page }
+  })
+}
+
+test "a script is refused as a link, even after a space" with scenarios {
+  with_site(() => {
+    expect run_page(
+      "<h1>Links</h1>\n<a href=\"\{\{ u }}\">Go</a>\n",
+      `{"u": " javascript:alert(1)"}`,
+    )
+      == failure(
+        1,
+        "a.html:2: a value can't make, or be part of, a link that begins with javascript:",
+      )
+  })
+}
