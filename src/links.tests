@@ -1,6 +1,7 @@
 import html
 import json
 import url
+import ./explain { explain }
 import ./origin { Problem }
 import ./scraps { Scrap, for_each_link, source_of }
 import ./sites { outcome_of, page_of }
@@ -366,4 +367,48 @@ test "every kind of link refuses a value just where a server could misread it" {
 
     expect (template, is_right) == (template, true)
   })
+}
+
+// The page's text and where each piece of it came from, or the message.
+fn explained(template: Str, value: Str) -> Text {
+  data = json.object().put("x", value).finish()
+  page = page_of([("page", template.replace("$", `{{ x }}`))], data) catch Problem(problem) {
+    return problem.text()
+  }
+
+  explain(page, :everything)
+}
+
+test "whitespace around a value that begins a link changes nothing" {
+  opening = each(
+    `<a href="`,
+    `<img src=" `,
+    `<img srcset="`,
+    `<img srcset="/a 1x, `,
+    `<a ping="/a `,
+    `<meta http-equiv=refresh content="0;url=`,
+  )
+  pads = ["", " ", "\t", "\n", "\r", " \r\n\t "]
+  for rest in ["", "/b", "//b", ":b", " 2x", `{{ " b" }}`] {
+    template = "{opening}${rest}\">"
+    for value in [
+      "", "/", "/a b", "https://a.test", "data", "javascript:a", "a,b", "a,", "'a", "a%",
+    ] {
+      wanted = (template, value, explained(template, value))
+      for before in pads {
+        for after in pads {
+          expect (template, value, explained(template, before + value + after)) == wanted
+        }
+      }
+    }
+  }
+}
+
+test "no other character is dropped, nor whitespace anywhere else" {
+  blank = each("\u{c}", "\u{b}", "\u{0}", "\u{a0}")
+  encoded = blank.percent_encode()
+  expect shown(`<a href="{{ x }}">`, "{blank} a {blank}")
+    == "<a href=\"{encoded}%20a%20{encoded}\">"
+  expect shown(`<a href="{{ "" }}{{ x }}/{{ x }}" title="{{ x }}">{{ x }}`, " a\t")
+    == "<a href=\"%20a%09/%20a%09\" title=\" a\t\"> a\t"
 }
