@@ -9,15 +9,16 @@
 ## Rules that must always hold
 1. My data can never open a tag, close one, or get out of the attribute that I put it in.
 2. My data is escaped once, for the place where it lands, so a reader sees exactly what I gave,
-   apart from CR and NUL, which are written as they are outside JSON.
+   apart from CR and NUL, which are written as they are outside JSON, and the spaces, tabs, line feeds
+   and CRs at either end of a value that begins a link, which are dropped.
 3. My data can never turn a link into a script, in a `srcset`, a `ping` or a redirect either.
 4. The most specific override of a block wins, and `{% parent %}` goes up exactly one level.
 5. A fragment that I pass to a component sees my variables, and never the component's.
 6. Every part of the page is traced to the template line that produced it.
 7. If anything is wrong, no page is written, and the one that I had is left as it was. Only a write
    that fails partway through a build can leave some pages new, and then each is whole, old or new.
-8. A line break that begins my data reaches the reader, unless I put the value directly after a bare
-   CR, or put `</>` between it and a start tag such as `<pre>`.
+8. A line break that begins my data reaches the reader, unless the value begins a link, or I put it
+   directly after a bare CR, or put `</>` between it and a start tag such as `<pre>`.
 9. My data can't add a picture to a `srcset`, or lengthen a host that I finished. A host isn't
    finished if I put a dot later in it, even as its last character, and a `mailto:` link has no host.
 10. My data can never put a page outside DIR, or on top of another page of the plan.
@@ -81,6 +82,8 @@
   in `/{{ a }}/b` or `file://{{ a }}/b` if it's empty, or in `{{ a }}/b` if it's `/`. Nor can it leave
   one slash directly after `http:`, `https:`, `ftp:`, `ws:` or `wss:`, as in `ftp:{{ a }}/b`. In
   `{{ a }}//b`, the template has written a host itself.
+- Only the first value can begin a link, even if it's empty or blank. So in `href="{{ a }}{{ b }}"`, `b`
+  is always a part, and keeps its spaces.
 - The `%` that a value can't follow in a link may be a character reference, or come from the value that
   begins the link. A tab or a line break after it makes no difference, unless that ends the address.
 - In a host, any character outside ASCII counts as a letter. A user's name before `@` isn't part of

@@ -74,6 +74,13 @@ fn add_byte(edit out: List<u8>, place: Place, byte: u8) {
   }
 }
 
+const padding = ascii_set(" \t\n\r")
+
+// A pasted address often has whitespace at its ends, which a browser would ignore.
+pub fn without_padding(place: Place, value: [u8]) -> [u8] {
+  if place is :whole_link { value.trim_chars(padding) } else { value }
+}
+
 pub fn escape(place: Place, value: [u8]) -> List<u8> {
   claim result == escaped(place, value)
   claim every byte in result { is_allowed(place, byte) }
@@ -113,6 +120,12 @@ spec fn spelling(place: Place, byte: u8) -> [u8] {
     0x1b => "&#27;".bytes
     else => [byte]
   }
+}
+
+// What a value adds to the page. Only one that begins a link loses anything.
+pub spec fn written_value(place: Place, value: [u8]) -> [u8] {
+  if place is not :whole_link { return escaped(place, value) }
+  escaped(place, value.trim_chars(ascii_set(" \t\n\r")))
 }
 
 pub spec fn escaped(place: Place, value: [u8]) -> [u8] {

@@ -1,5 +1,5 @@
 // The page as it's written. Every byte goes through here, and is stored with its origin.
-import ./escape { Place, escaped, is_allowed }
+import ./escape { Place, is_allowed, written_value }
 import ./origin { Origin, Problem }
 import ./refusal { Refusal }
 import ./tracker { Tracker, is_harmless_link }
@@ -21,7 +21,8 @@ pub spec fn input(text: [u8], is_value: Bool, origin: Origin) -> [Input] {
 pub spec fn is_written(bytes: [u8], piece: Piece, given: Input) -> Bool {
   piece.start <= piece.end <= bytes.size and piece.origin == given.origin and match piece.content {
     :markup => not given.is_value and bytes[piece.start..piece.end] == given.text
-    :value(place) => given.is_value and bytes[piece.start..piece.end] == escaped(place, given.text)
+    :value(place) =>
+      given.is_value and bytes[piece.start..piece.end] == written_value(place, given.text)
   }
 }
 
@@ -35,6 +36,7 @@ pub type Page {
   pub readonly bytes: List<u8> = [],
   pub readonly pieces: List<Piece> = [],
   pub readonly inputs: ProofOnly<List<Input>> = proof_only([]),
+  pub readonly runs: ProofOnly<List<Piece>> = proof_only([]),  // what each input became
   tracker: Tracker,
 }
   // The pieces cover the page in order, with no gap and no overlap.
@@ -44,9 +46,10 @@ pub type Page {
       and @pieces[i].start < @pieces[i].end <= @bytes.size
   }
 
-  // Each piece is one input.
-  claim @inputs.size == @pieces.size
-    and every i in 0..@pieces.size { is_written(@bytes, @pieces[i], @inputs[i]) }
+  // Each input is one piece, unless it adds nothing, as a blank value that begins a link does.
+  claim @inputs.size == @runs.size
+    and every i in 0..@runs.size { is_written(@bytes, @runs[i], @inputs[i]) }
+  claim @pieces == @runs.filter(run => run.start < run.end)
 
   // Only HTML holds any data.
   claim @is_html or every given in @inputs { not given.is_value }
@@ -54,9 +57,9 @@ pub type Page {
 // Outside JSON, whatever could open a tag or leave an attribute was written by a template, and not
 // by data.
 pub proof fn data_is_never_markup(page: Page, index: Size) {
-  require index < page.pieces.size and page.inputs[index].is_value
-  claim every at in page.pieces[index].start..page.pieces[index].end {
-    page.pieces[index].content is :value(place) and is_allowed(place, page.bytes[at])
+  require index < page.inputs.size and page.inputs[index].is_value
+  claim every at in page.runs[index].start..page.runs[index].end {
+    page.runs[index].content is :value(place) and is_allowed(place, page.bytes[at])
   }
 }
 
@@ -98,7 +101,7 @@ pub fn Page.add_markup(edit self, markup: [u8], origin: Origin) fails Problem {
 // Adds data, escaped for where it lands.
 pub fn Page.add_value(edit self, value: [u8], origin: Origin) fails Problem {
   claim if succeeds {
-    @bytes == old @bytes + escaped((old @tracker).place(), value)
+    @bytes == old @bytes + written_value((old @tracker).place(), value)
   }
 
   claim if succeeds { @inputs == old @inputs + input(value, true, origin) }
@@ -115,7 +118,7 @@ pub fn Page.add_value(edit self, value: [u8], origin: Origin) fails Problem {
 }
 
 fn Page.add(edit self, bytes: [u8], content: Content, origin: Origin, text: ProofOnly<List<u8>>) {
-  proved require bytes == if content is :value(place) { escaped(place, text) } else { text }
+  proved require bytes == if content is :value(place) { written_value(place, text) } else { text }
   proved require @is_html or content is :markup
   claim @bytes == old @bytes + bytes and identical(@tracker, old @tracker)
   claim @inputs == old @inputs + input(text, content is :value(_), origin)
@@ -127,10 +130,11 @@ fn Page.add(edit self, bytes: [u8], content: Content, origin: Origin, text: Proo
         [Piece { start: (old @bytes).size, end: @bytes.size, content, origin }]
       }
 
-  if bytes.is_empty() { return }
   start = @bytes.size
   @bytes.extend(bytes)
-  @pieces.push(Piece { start, end: @bytes.size, content, origin })
+  piece = Piece { start, end: @bytes.size, content, origin }
+  @runs = proof_only(if text.is_empty() { @runs } else { @runs + [piece] })
+  if not bytes.is_empty() { @pieces.push(piece) }
   @inputs = proof_only(@inputs + input(text, content is :value(_), origin))
 }
 

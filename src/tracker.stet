@@ -8,7 +8,7 @@ part checked_links, checked_json
 import html
 import ./addresses { Cursor, Syntax, are_harmless, check_addresses }
 import ./doubt { Doubts }
-import ./escape { Place, escape, escaped }
+import ./escape { Place, escape, without_padding, written_value }
 import ./json_script { JsonStage, ScriptType }
 import ./json_string {
   Hazards, Marker, ends_in, ends_no_marker, escape_json, escaped_json, stays_in_string, stage_after,
@@ -98,7 +98,7 @@ pub fn Tracker.read(edit self, markup: [u8]) fails Refusal {
 // Escapes a value for this position and moves past it. Returns the place, and the bytes to write.
 pub fn Tracker.read_value(edit self, value: [u8]) -> (Place, List<u8>) fails Refusal {
   claim if succeeds {
-    result.0 == (old self).place() and result.1 == escaped(result.0, value)
+    result.0 == (old self).place() and result.1 == written_value(result.0, value)
   }
 
   // A value only lands in text, between an attribute's quotes or in a JSON string, and never
@@ -117,7 +117,7 @@ pub fn Tracker.read_value(edit self, value: [u8]) -> (Place, List<u8>) fails Ref
   claim if succeeds
       and (old self).is_sound()
       and result.0 is :whole_link | :link_part
-      and value.size > 0 {
+      and result.1.size > 0 {
     @is_in_link((old @history).size)
   }
 
@@ -131,16 +131,17 @@ pub fn Tracker.read_value(edit self, value: [u8]) -> (Place, List<u8>) fails Ref
 
   place = @place()
   if place is :json_string(hazards) { return (place, @read_json_value(hazards.value, value)) }
+  kept = without_padding(place, value)
   if @mode is :quoted_value(_) {
     if @attribute == "content" and @http_equiv is none { @has_early_content = true }
     if place is :link_part or @syntax() is not :link {
       cursor = @cursor_at_end()
-      cursor.check_value(place, value)
+      cursor.check_value(place, kept)
       @cursor = cursor
     }
   }
 
-  bytes = escape(place, value)
+  bytes = escape(place, kept)
   if place is :whole_link | :link_part {
     @link_values.push(LinkValue { start: @recent.size, end: @recent.size + bytes.size, place })
   }

@@ -133,7 +133,7 @@ test link_from {
   "$", ["HTTPS://a.test/?b=1&c=2"]            => "HTTPS://a.test/?b=1&amp;c=2"
   "$", ["mailto:ann@a.test"]                  => "mailto:ann@a.test"
   "$", ["../notes/10:30"]                     => "../notes/10:30"
-  "$", [" javascript:x"]                      => "%20javascript:x"
+  "$", ["\u{c}javascript:x"]                  => "%0Cjavascript:x"
   "$", ["java\tscript:x"]                     => "java%09script:x"
   "$", ["javascript&colon;x"]                 => "javascript&amp;colon;x"
   "$/$?q=$", ["https://a.test", "a/b", "c&d"] => "https://a.test/a%2Fb?q=c%26d"
@@ -145,6 +145,7 @@ test link_from {
 
 test "a value can't make a link into a script, even with the template's help" {
   expect link_from(each("$", " $", "\n$"), ["JavaScript:x"]) fails :unsafe_scheme("javascript")
+  expect link_from("$", [" javascript:x"]) fails :unsafe_scheme("javascript")
   expect link_from(each("$:x", "$&colon;x", "$\t&#58;x"), ["javascript"]) fails :unsafe_scheme(
     "javascript"
   )
