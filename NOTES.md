@@ -1,10 +1,7 @@
 # Notes
 
 ## Open questions about the spec
-- **May a JSON string have an escape that the ticket doesn't list?** The ticket says that other
-  characters need none, but a title with `</script>` in it would then close the script, against
-  rule 1. So a character is written like `\u003c` where a browser could take it for markup, and only
-  there. A JSON reader finds the same text.
+None.
 
 ## Rules that must always hold
 1. My data can never open a tag, close one, or get out of the attribute that I put it in.
@@ -27,6 +24,8 @@
 13. A JSON reader finds exactly the text that I gave, in the string where I put it.
 14. My data can't make a path into a host, in any address, whatever its scheme.
 15. Whoever decodes a link finds exactly the value that I put in as part of it.
+16. That my data can't close a tag comes first, even in a JSON string. So a character is written like
+    `\u003c` where a browser could take it for markup, and only there.
 
 ## Other rules that a user would notice
 - Every template that is named is read and checked, even in a branch that isn't taken.
