@@ -40,6 +40,13 @@ expect_equal "$(grep -c 'part of a link' out)" 200000
 echo '<a href="?{% for row in rows %}/{{ row }}{% endfor %}">' > site/dots
 expect_equal "$(run render site dots --data dots.json | tr -d ./)" '<a href="?">'
 
+# An address with 8 MB of spaces at each end, and a `%` that 200,000 line breaks keep from its value.
+{ printf '{"x": "'; repeat 8000000 ' '; printf /a; repeat 8000000 ' '; printf '"}'; } > padded.json
+echo '<a href="{{ x }}">' > site/padded
+expect_equal "$(run render site padded --data padded.json)" '<a href="/a">'
+echo '<a href="/%{% for row in rows %}&#10;{% endfor %}{{ 1 }}">' > site/percent
+expect_refusal percent rows.json 1 '%25'
+
 # One srcset with a picture for every row.
 echo '<img srcset="{% for row in rows %}/{{ row }} {{ loop.index }}w, {% endfor %}">' > site/srcset
 expect_equal "$(run render site srcset --data rows.json | grep -o '/a%26b [0-9]*w' | wc -l)" 199999
