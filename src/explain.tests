@@ -38,6 +38,31 @@ test "a character is traced to its line, by way of every tag that led there" {
   expect summary(:character(2, 28)) == [`2:28 "</a>\n"`, "  from link:2"]
 }
 
+test "a fragment that is passed on is traced through both slots" {
+  templates = [
+    ("a.html", `{% component "outer.html" x="outer" %}{{ x }}{% endcomponent %}`),
+    (
+      "outer.html",
+      `{% component "inner.html" x="inner" %}{% slot %}{% endslot %}{% fill note %}{{ x }}{% endfill %}{% endcomponent %}`,
+    ),
+    (
+      "inner.html",
+      `<a href="/find?q={% slot %}{% endslot %}">{% slot %}{% endslot %}</a> {{ x }} {% slot note %}none{% endslot %} {{ filled.note }} {{ y or "no y" }}`,
+    ),
+  ]
+  page = page_of(templates, `{"x": "a & b", "y": "top"}`)
+  expect page.bytes.utf8() == `<a href="/find?q=a%20%26%20b">a &amp; b</a> inner outer true no y`
+  expect explain(page, :matches("%26")) == """
+    1:18 "a%20%26%20b"
+      from a.html:1, a value escaped as part of a link
+      via slot default at outer.html:1
+      via slot default at inner.html:1
+      via component "inner.html" at outer.html:1
+      via component "outer.html" at a.html:1
+
+    """
+}
+
 test "a line, some text or the whole page can be explained" {
   expect summary(:line(1)) == [`1:1 "<h1>é</h1>\n"`, "  from layout:1"]
   expect summary(:matches("/b")) == [

@@ -41,6 +41,25 @@ test "every version of a block sees the variables of the place where it's shown"
     == "1y1;2y2;"
 }
 
+test "a page adds to a title by way of its section, and to a row in the layout's loop" {
+  layout = """
+    <title>\{% block title %}Site\{% endblock %}</title>
+    \{% for x in xs %}
+    <li>\{% block row %}\{\{ x }}\{% endblock %}</li>
+    \{% endfor %}
+
+    """
+  section = `{% extends "layout" %}{% block title %}Menu | {% parent %}{% endblock %}`
+  page = """
+    \{% extends "section" %}
+    \{% block title %}\{\{ name }} | \{% parent %}\{% endblock %}
+    \{% block row %}\{% for x in ys %}\{\{ x }}:\{% parent %}\{% endfor %}\{% endblock %}
+    """
+  data = `{"name": "Fish & Chips", "xs": [1, 2.50], "ys": ["y"]}`
+  expect outcome_of([("page", page), ("section", section), ("layout", layout)], data)
+    == "<title>Fish &amp; Chips | Menu | Site</title>\n<li>y:1</li>\n<li>y:2.50</li>\n"
+}
+
 test "a block's values are escaped for where the layout puts it" {
   layout = `<a href="/{% block to %}{% endblock %}">`
   page = "\n\{# note #}\n\{% extends 'layout' %}\n\n\{% block to %}\{\{ 'a b' }}\{% endblock %}\n"

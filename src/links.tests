@@ -39,6 +39,23 @@ test "every kind of link takes an address, and refuses a script" {
   expect shown("<{link}='{scheme}:f(\{\{ x }})'>", "1") == refused
 }
 
+test "an attribute's tag and name say whether it's a link" {
+  template = """
+    <video poster="$" title="$" data-src="$"></video>
+    <script src="/app.js?v=$"></script>
+    <p data="$" content="0;url=$" http-equiv="refresh"></p>
+    <svg><title>$</title><use xlink:href="#$"/></svg>
+    <noscript><img src="/pixel?id=$"></noscript>
+    """
+  expect shown(template.replace("$", `{{ x }}`), "a/b & c") == """
+    <video poster="a/b%20&amp;%20c" title="a/b &amp; c" data-src="a/b &amp; c"></video>
+    <script src="/app.js?v=a%2Fb%20%26%20c"></script>
+    <p data="a/b &amp; c" content="0;url=a/b &amp; c" http-equiv="refresh"></p>
+    <svg><title>a/b &amp; c</title><use xlink:href="#a%2Fb%20%26%20c"/></svg>
+    <noscript><img src="/pixel?id=a%2Fb%20%26%20c"></noscript>
+    """
+}
+
 test "data may be the whole address of a <link> or an <iframe>" {
   template = each(`<link rel=stylesheet href="$">`, `<iframe src="$"></iframe>`)
   expect shown(template.replace("$", `{{ x }}`), "https://b.test/a")
@@ -55,6 +72,12 @@ test "data can't choose which code is loaded, but can go in its query" {
   expect shown("<{link}=\"/a?v=\{\{ x }}\">{end}", "/") == "<{link}=\"/a?v=%2F\">{end}"
   expect shown("<{link}=\"data:,a?\{\{ x }}\">{end}", "a")
     == "page:1: a value can't make, or be part of, a link that begins with data:"
+}
+
+test "one script's query doesn't count for the next" {
+  template = "<script src=\"/app.js?v=$\"></script>\n<script src=\"/js/$\"></script>"
+  expect shown(template.replace("$", `{{ x }}`), "menu.js")
+    == "page:2: a value can't choose the address in <script>, so it has to follow a `?`"
 }
 
 test "data can't go in an attribute that is code, or that sets another" {
@@ -377,6 +400,30 @@ fn explained(template: Str, value: Str) -> Text {
   }
 
   explain(page, :everything)
+}
+
+test "only the first value of an address begins it, even if that is blank" {
+  template = """
+    <a href="\u{c}\{\{ u }}">1</a>
+    <a href="\{\{ blank }}\{\{ u }}" ping="\{\{ blank }}\{\{ u }} \{\{ u }}">2</a>
+    <img srcset="\{\{ u }}\{\{ u }} 1x,\{\{ u }} 2x">
+    <meta http-equiv="refresh" content="0;url= \{\{ blank }}\{\{ u }}">
+    <a href="\{\{ odd }}">3</a>
+    """
+  expect outcome_of([("page", template)], `{"u": " /a b", "blank": " ", "odd": "\f/a"}`) == """
+    <a href="\u{c}/a%20b">1</a>
+    <a href="%20%2Fa%20b" ping="%20%2Fa%20b /a%20b">2</a>
+    <img srcset="/a%20b%20%2Fa%20b 1x,/a%20b 2x">
+    <meta http-equiv="refresh" content="0;url= %20%2Fa%20b">
+    <a href="%0C/a">3</a>
+    """
+}
+
+test "a space that is a character reference begins a lone link, but no other address" {
+  expect shown(`<a href="&#32;{{ x }}">`, "/a") == `<a href="&#32;%2Fa">`
+
+  opening = each(`<a ping="`, `<img srcset="`, `<meta http-equiv=refresh content="0;url=`)
+  expect shown(opening + `&#32;{{ x }}">`, "/a") == opening + `&#32;/a">`
 }
 
 test "whitespace around a value that begins a link changes nothing" {

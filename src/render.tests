@@ -91,6 +91,18 @@ test "a fragment can be just a no-break space" {
   expect composed("\{% component 'outer' %}\u{a0}\{% endcomponent %}", cell) == "<td>\u{a0}</td>"
 }
 
+test "a no-break space is ignored outside a block, but no slot or dash drops it" {
+  page = """
+    \{% extends "base" %}\u{a0}
+    \{% block b %}[\{% component "c" %}\u{a0}\{% endcomponent %}][\{% component "c" %} \t\{% endcomponent %}][\u{a0} \{\{- 1 -}} \u{c}]\{% endblock %}
+    """
+  expect outcome_of([
+    ("page", page),
+    ("base", `<p>{% block b %}{% endblock %}</p>`),
+    ("c", `{% slot %}empty{% endslot %}`),
+  ]) == "<p>[\u{a0}][empty][\u{a0}1\u{c}]</p>"
+}
+
 test "any character fills a slot, except the whitespace that lays out a template" {
   var dropped = ""
   for code in 0..=0xffff {
