@@ -1,5 +1,5 @@
-// Finds the addresses in an attribute that holds more than a link, so that each can be escaped and
-// judged as a link of its own.
+// Reads an attribute that holds addresses, such as an `href` with one or a `srcset` with several,
+// so that each can be escaped and judged as a link of its own.
 import html
 import ./escape { Place }
 import ./links { LinkValue, check_link, is_harmless }
@@ -7,7 +7,7 @@ import ./refusal { Refusal }
 
 // How a browser reads an attribute.
 pub table Syntax | first_stage: Stage {
-  link           | :last_address
+  link           | :before_link
   ping           | :before_word
   srcset         | :before_picture
   refresh        | :before_delay
@@ -15,6 +15,8 @@ pub table Syntax | first_stage: Stage {
 
 // What a browser is in the middle of, by the HTML standard's rules for each syntax.
 pub type Stage =
+  | before_link
+  | link  // in an address that runs to the attribute's end, as a refresh's does too
   | before_word
   | word  // in one of a ping's addresses
   | before_picture
@@ -31,11 +33,12 @@ pub type Stage =
   | after_url
   | before_target  // after `url=`
   | quoted_target
-  | without_url   // in a refresh that has something else where `url=` would be
-  | last_address  // in an address that runs to the attribute's end
+  | without_url  // in a refresh that has something else where `url=` would be
 
 // All whitespace is given as a space, and letters are in lower case.
 table stage_after(stage: Stage, byte: u8) -> Stage {
+  :before_link                            | ' '                => :before_link
+  :before_link or :link                   | _                  => :link
   :before_word or :word                   | ' '                => :before_word
   :before_word or :word                   | _                  => :word
   :before_picture                         | ' ' or ','         => :before_picture
@@ -62,7 +65,7 @@ table stage_after(stage: Stage, byte: u8) -> Stage {
   :before_target                          | ' '                => :before_target
   :before_target                          | '"' or '\''        => :quoted_target
   :quoted_target                          | _                  => :quoted_target
-  :before_target or :last_address         | _                  => :last_address
+  :before_target                          | _                  => :link
   _                                       | _                  => :without_url
 }
 
@@ -76,9 +79,14 @@ table open_escape_after(open: OpenEscape, byte: u8) -> OpenEscape {
 }
 
 // How far an attribute has been read, so that each of its values needn't read it all again.
-pub type Cursor { at: Size, stage: Stage, open_escape: OpenEscape = :nothing }
+pub type Cursor {
+  pub readonly syntax: Syntax,
+  at: Size = 0,
+  stage: Stage,
+  open_escape: OpenEscape = :nothing,
+}
 
-pub fn Cursor.new(syntax: Syntax) -> Cursor { Cursor { at: 0, stage: syntax.first_stage } }
+pub fn Cursor.new(syntax: Syntax) -> Cursor { Cursor { syntax, stage: syntax.first_stage } }
 
 // Reads one byte or character reference.
 fn Cursor.step(edit self, written: [u8]) {
@@ -93,7 +101,7 @@ fn Cursor.step(edit self, written: [u8]) {
   @stage = stage_after(@stage, if byte.is_space() { ' ' } else { byte.lower_ascii() })
 
   // A browser ignores tabs and line breaks in an address, where they don't end it.
-  is_ignored = @stage is :last_address and byte is '\t' | '\n' | '\r'
+  is_ignored = @stage is :link and byte is '\t' | '\n' | '\r'
   if not is_ignored {
     @open_escape = open_escape_after(@open_escape, byte.lower_ascii())
   }
@@ -104,19 +112,26 @@ pub fn Cursor.read_to_end(edit self, written: [u8]) {
 }
 
 // How a value is escaped here. `earlier` has the values that are already in the attribute's links.
-pub fn Cursor.place(self, earlier: [LinkValue]) -> Place fails Refusal {
+pub fn Cursor.place(self, written: [u8], earlier: [LinkValue]) -> Place fails Refusal {
+  if @begins_link(written, earlier) { return :whole_link }
   match @stage {
-    :before_word | :before_picture => if earlier.last()?.end == @at {
-      :link_part
-    } else {
-      :whole_link
-    }
-    :before_target => if earlier.is_empty() { :whole_link } else { :link_part }
-    :word | :picture | :picture_comma | :last_address => :link_part
+    :before_link | :before_word | :before_picture | :before_target => :link_part
+    :link | :word | :picture | :picture_comma => :link_part
     :size | :parentheses | :before_delay | :delay => :attribute
     :quoted_target => fail Refusal.in_quoted_target
     :after_delay | :before_url | :after_u | :after_ur | :after_url | :without_url =>
       fail Refusal.stray_in_refresh
+  }
+}
+
+// Whether the address has nothing in it yet. An earlier value counts, even if it was empty.
+fn Cursor.begins_link(self, written: [u8], earlier: [LinkValue]) -> Bool {
+  match @stage {
+    // In a lone link, so does a space that is written as a character reference.
+    :before_link => earlier.is_empty() and not written.has('&')
+    :before_target => earlier.is_empty()
+    :before_word | :before_picture => earlier.last()?.end != @at
+    else => false
   }
 }
 
@@ -157,7 +172,7 @@ fn addresses(syntax: Syntax, written: [u8]) -> List<Span> {
         start = cursor.at
         spans.push(Span { start, end: start })
       }
-      :word | :picture | :before_target | :last_address => {
+      :word | :picture | :before_target | :link => {
         if spans.last()?.start == start { _ = spans.pop() }
         spans.push(Span { start, end: cursor.at })
       }

@@ -19,13 +19,14 @@ pub spec fn is_harmless_link(page: [u8], link: Link) -> Bool {
 
 spec fn Tracker.link_start(self) -> Int { @history.size - @recent.size }
 
-spec fn Tracker.open_link(self) -> Link {
-  Link { start: @link_start(), end: @history.size, syntax: @syntax(), values: @link_values }
+spec fn Tracker.open_link(self, syntax: Syntax) -> Link {
+  Link { start: @link_start(), end: @history.size, syntax, values: @link_values }
 }
 
 // Whether a value begins here in a link that has been checked, or in one that will be when it ends.
 pub spec fn Tracker.is_in_link(self, at: Int) -> Bool {
-  (any link in @links { link.has_value_at(at) }) or @open_link().has_value_at(at)
+  (any link in @links { link.has_value_at(at) })
+    or (@cursor is some(cursor) and @open_link(cursor.syntax).has_value_at(at))
 }
 
 pub spec fn Tracker.is_sound(self) -> Bool {
@@ -36,8 +37,13 @@ pub spec fn Tracker.is_sound(self) -> Bool {
         and @history[start - 1] == quote.byte
         and @history[start..] == @recent
         and not @recent.has(quote.byte)
+        and if @cursor is some(cursor) {
+          cursor.syntax == @attribute_kind().syntax()
+        } else {
+          @link_values.is_empty()
+        }
     } else {
-      @link_values.is_empty()
+      @cursor is none and @link_values.is_empty()
     }
 }
 

@@ -7,6 +7,7 @@ part checked_links, checked_json
 
 import html
 import ./addresses { Cursor, Syntax, are_harmless, check_addresses }
+import ./attributes { AttributeKind, attribute_kind }
 import ./doubt { Doubts }
 import ./escape { Place, escape, without_padding, written_value }
 import ./json_script { JsonStage, ScriptType }
@@ -80,9 +81,12 @@ pub fn Tracker.read(edit self, markup: [u8]) fails Refusal {
     // An open link only ends at its quote, so it can't get past the check below.
     invariant if (old self).is_sound() { @follows(old self, markup[..index]) }
 
-    if not @link_values.is_empty() and @mode is :quoted_value(quote) and byte == quote.byte {
-      check_addresses(@syntax(), @recent, @link_values)
-      @links = proof_only(@links + [@open_link()])
+    if not @link_values.is_empty()
+        and @cursor is some(cursor)
+        and @mode is :quoted_value(quote)
+        and byte == quote.byte {
+      check_addresses(cursor.syntax, @recent, @link_values)
+      @links = proof_only(@links + [@open_link(cursor.syntax)])
       @link_values.clear()
     }
 
@@ -129,17 +133,15 @@ pub fn Tracker.read_value(edit self, value: [u8]) -> (Place, List<u8>) fails Ref
     result.0 is :whole_link | :link_part or every byte in value { byte is '0'..='9' | '.' }
   }
 
-  place = @place()
+  Spot { place, cursor } = @spot()
   if place is :json_string(hazards) { return (place, @read_json_value(hazards.value, value)) }
   kept = without_padding(place, value)
-  if @mode is :quoted_value(_) {
-    if @attribute == "content" and @http_equiv is none { @has_early_content = true }
-    if place is :link_part or @syntax() is not :link {
-      cursor = @cursor_at_end()
-      cursor.check_value(place, kept)
-      @cursor = cursor
-    }
+  if @mode is :quoted_value(_) and @attribute == "content" and @http_equiv is none {
+    @has_early_content = true
   }
+
+  if cursor is some(here) { here.check_value(place, kept) }
+  @cursor = cursor
 
   bytes = escape(place, kept)
   if place is :whole_link | :link_part {
@@ -428,12 +430,19 @@ pub fn Tracker.place(self) -> Place fails Refusal {
     @is_in_json_string() and @is_guarded_by(hazards.value)
   }
 
-  place: Place = match @mode {
-    :text | :text_element => if @drops_line_break { :first_text } else { :text }
-    :quoted_value(_) => @place_in_attribute()
+  @spot().place
+}
+
+// Where a value would land. In an attribute that holds addresses, `cursor` has read up to there.
+data Spot { place: Place, cursor: Cursor? = none }
+
+fn Tracker.spot(self) -> Spot fails Refusal {
+  spot = match @mode {
+    :text | :text_element => Spot { place: if @drops_line_break { :first_text } else { :text } }
+    :quoted_value(_) => @spot_in_attribute()
     :before_value | :unquoted_value => fail Refusal.in_unquoted_attribute(@attribute)
     :declaration | :comment | :cdata => fail Refusal.in_comment
-    :code_element(script) if @is_in_json() => @place_in_json(script)
+    :code_element(script) if @is_in_json() => Spot { place: @place_in_json(script) }
     :code_element(_) => fail Refusal.in_code_element(@tag)
     :tag_open | :end_tag_open | :tag_name | :text_element_tag => fail Refusal.in_tag
     :before_attribute | :attribute_name | :after_attribute_name => fail Refusal.in_tag
@@ -441,8 +450,8 @@ pub fn Tracker.place(self) -> Place fails Refusal {
 
   if @nesting.open_code_element() is some(name) { fail Refusal.in_code_element(name) }
   if @doubts.obstacle() is some(part) { fail Refusal.after_disputed(part) }
-  if @is_in_reference and place is not :json_string(_) { fail Refusal.in_reference }
-  place
+  if @is_in_reference and spot.place is not :json_string(_) { fail Refusal.in_reference }
+  spot
 }
 
 fn Tracker.place_in_json(self, script: Script) -> Place {
@@ -480,61 +489,21 @@ pub fn Tracker.unfinished_part(self) -> Text {
   }
 }
 
-// How the open attribute is read, if it holds any addresses.
-fn Tracker.syntax(self) -> Syntax {
-  // These are judged from quote to quote.
-  claim if @attribute is "href" | "xlink:href" | "src" | "action" | "formaction" { result is :link }
+fn Tracker.attribute_kind(self) -> AttributeKind { attribute_kind(@tag, @attribute, @is_refresh()) }
 
-  match @attribute {
-    "ping" => :ping
-    "srcset" | "imagesrcset" => :srcset
-    "content" if @is_refresh() => :refresh
-    else => :link
-  }
-}
-
-fn Tracker.cursor_at_end(self) -> Cursor {
-  var cursor = @cursor else Cursor.new(@syntax())
-  cursor.read_to_end(@recent)
-  cursor
-}
-
-fn Tracker.place_in_attribute(self) -> Place {
-  if @is_in_http_equiv() { fail Refusal.in_http_equiv }
-  if @syntax() is not :link { return @cursor_at_end().place(@link_values) }
-  match attribute_kind(@tag, @attribute) {
-    :plain => :attribute
-    :link => if @link_values.is_empty() and @recent.all(is_space) {
-      :whole_link
-    } else {
-      :link_part
-    }
-    :script_link => if @recent.has('?') { :link_part } else { fail Refusal.chooses_script(@tag) }
+fn Tracker.spot_in_attribute(self) -> Spot {
+  match @attribute_kind() {
+    :plain => Spot { place: :attribute }
+    :addresses(syntax) => @spot_in_addresses(syntax)
+    :script_link if @recent.has('?') => @spot_in_addresses(:link)
+    :script_link => fail Refusal.chooses_script(@tag)
     :code => fail Refusal.in_code_attribute(@attribute)
+    :http_equiv => fail Refusal.in_http_equiv
   }
 }
 
-type AttributeKind =
-  | plain
-  | link
-  | script_link  // a link that decides which code the page loads
-  | code
-
-// These begin the names of event handlers, and of the attributes that Alpine, Vue and htmx run.
-const code_prefixes = ["on", "x-", "v-", "hx-on", "data-hx-on", "@", ":"]
-
-fn attribute_kind(tag: Str, attribute: Str) -> AttributeKind {
-  if code_prefixes.any(prefix => attribute.starts_with(prefix)) { return :code }
-  kind_by_name(tag, attribute)
-}
-
-table kind_by_name(tag: Str, attribute: Str) -> AttributeKind {
-  _                             | "style" or "srcdoc"             => :code
-  // These SVG elements set another attribute, which may be a link.
-  "set" or "animate"            | "attributename" or "to" or "from" or "by" or "values" => :code
-  "script" or "base" or "embed" | "src" or "href" or "xlink:href" => :script_link
-  "object"                      | "data" or "codebase"            => :script_link
-  _                             | "href" or "xlink:href" or "src" or "action" or "formaction" => :link
-  _                             | "cite" or "poster" or "background" or "longdesc" or "manifest" => :link
-  _                             | _                               => :plain
+fn Tracker.spot_in_addresses(self, syntax: Syntax) -> Spot {
+  var cursor = @cursor else Cursor.new(syntax)
+  cursor.read_to_end(@recent)
+  Spot { place: cursor.place(@recent, @link_values), cursor }
 }
