@@ -4,9 +4,9 @@ part of tracker
 spec fn Tracker.is_in_json_string(self) -> Bool { @is_in_json() and @json_stage is :in_string }
 
 spec fn Tracker.is_guarded_by(self, hazards: Hazards) -> Bool {
-  hazards.before == @recent.last_items(longest_marker)
+  hazards.before == @html.recent.last_items(longest_marker)
     and hazards.markers.has(:script_end)
-    and if @mode is :code_element(:plain) {
+    and if @html.mode is :code_element(:plain) {
       hazards.markers.has(:comment_start)
     } else {
       hazards.markers.has(:script_start) and hazards.markers.has(:comment_end)
@@ -17,19 +17,19 @@ spec fn Tracker.is_guarded_by(self, hazards: Hazards) -> Bool {
 proof fn keeps_mode(now: Tracker, before: Tracker, hazards: Hazards, value: [u8], at: Int) {
   require before.is_in_json_string() and before.is_guarded_by(hazards)
   require 0 <= at < escaped_json(hazards, value).size
-  require now.mode == before.mode and now.tag == before.tag
-  require now.recent == before.recent + escaped_json(hazards, value)[..at]
-  claim now.mode_after(escaped_json(hazards, value)[at]) == now.mode
+  require now.html.mode == before.html.mode and now.html.tag == before.html.tag
+  require now.html.recent == before.html.recent + escaped_json(hazards, value)[..at]
+  claim now.html.mode_after(escaped_json(hazards, value)[at]) == now.html.mode
 
   written = escaped_json(hazards, value)
   byte = written[at]
-  ends_no_name(hazards, before.recent, value, :script_end, at)
-  prove not now.is_end_of_element(byte)
-  if now.mode is :code_element(:plain) {
-    ends_no_marker(hazards, before.recent, value, :comment_start, at + 1)
+  ends_no_name(hazards, before.html.recent, value, :script_end, at)
+  prove not now.html.is_end_of_element(byte)
+  if now.html.mode is :code_element(:plain) {
+    ends_no_marker(hazards, before.html.recent, value, :comment_start, at + 1)
   } else {
-    ends_no_name(hazards, before.recent, value, :script_start, at)
-    ends_no_marker(hazards, before.recent, value, :comment_end, at + 1)
+    ends_no_name(hazards, before.html.recent, value, :script_start, at)
+    ends_no_marker(hazards, before.html.recent, value, :comment_end, at + 1)
   }
 }
 

@@ -17,10 +17,10 @@ pub spec fn is_harmless_link(page: [u8], link: Link) -> Bool {
     and are_harmless(link.syntax, page[link.start..link.end], link.values)
 }
 
-spec fn Tracker.link_start(self) -> Int { @history.size - @recent.size }
+spec fn Tracker.link_start(self) -> Int { @html.history.size - @html.recent.size }
 
 spec fn Tracker.open_link(self, syntax: Syntax) -> Link {
-  Link { start: @link_start(), end: @history.size, syntax, values: @link_values }
+  Link { start: @link_start(), end: @html.history.size, syntax, values: @link_values }
 }
 
 // Whether a value begins here in a link that has been checked, or in one that will be when it ends.
@@ -30,13 +30,13 @@ pub spec fn Tracker.is_in_link(self, at: Int) -> Bool {
 }
 
 pub spec fn Tracker.is_sound(self) -> Bool {
-  (every link in @links { is_harmless_link(@history, link) })
-    and if @mode is :quoted_value(quote) {
+  (every link in @links { is_harmless_link(@html.history, link) })
+    and if @html.mode is :quoted_value(quote) {
       start = @link_start()
       start > 0
-        and @history[start - 1] == quote.byte
-        and @history[start..] == @recent
-        and not @recent.has(quote.byte)
+        and @html.history[start - 1] == quote.byte
+        and @html.history[start..] == @html.recent
+        and not @html.recent.has(quote.byte)
         and if @cursor is some(cursor) {
           cursor.syntax == @attribute_kind().syntax()
         } else {
@@ -49,7 +49,7 @@ pub spec fn Tracker.is_sound(self) -> Bool {
 
 // Whether it has read just these bytes since `before`, and has forgotten no link.
 pub spec fn Tracker.follows(self, before: Tracker, bytes: [u8]) -> Bool {
-  @is_sound() and @history == before.history + bytes and every at: Int {
+  @is_sound() and @html.history == before.html.history + bytes and every at: Int {
     if before.is_in_link(at) { @is_in_link(at) }
   }
 }

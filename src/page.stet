@@ -66,7 +66,7 @@ pub proof fn data_is_never_markup(page: Page, index: Size) {
 // Whether the tracker has read exactly the page's bytes, and knows of each value in a link. That
 // stops being so if some markup is refused.
 pub spec fn Page.is_tracked(self) -> Bool {
-  @tracker.is_sound() and @tracker.history == @bytes and every piece in @pieces {
+  @tracker.is_sound() and @tracker.html.history == @bytes and every piece in @pieces {
     if piece.content is :value(:whole_link | :link_part) { @tracker.is_in_link(piece.start) }
   }
 }
@@ -107,7 +107,7 @@ pub fn Page.add_value(edit self, value: [u8], origin: Origin) fails Problem {
   claim if succeeds { @inputs == old @inputs + input(value, true, origin) }
   claim if succeeds and (old self).is_tracked() { @is_tracked() }
   claim every i in (old @bytes.size)..@bytes.size { is_allowed((old @tracker).place(), @bytes[i]) }
-  claim @tracker.mode == old @tracker.mode
+  claim @tracker.html.mode == old @tracker.html.mode
 
   if not @is_html { fail origin.problem(Refusal.not_html.message()) }
   (place, bytes) = @tracker.read_value(value) catch refusal {
@@ -142,8 +142,8 @@ fn Page.add(edit self, bytes: [u8], content: Content, origin: Origin, text: Proo
 pub fn Page.check_end(self) fails Problem {
   claim if succeeds and @is_tracked() { @has_harmless_links() }
 
-  if @tracker.mode is not :text and @pieces.last() is some(last) {
-    fail last.origin.problem("the page ends inside {@tracker.unfinished_part()}")
+  if @tracker.html.mode is not :text and @pieces.last() is some(last) {
+    fail last.origin.problem("the page ends inside {@tracker.html.unfinished_part()}")
   }
 }
 
