@@ -2,28 +2,21 @@
 //
 // It reads the output and not the templates, so it makes no difference which layout, block or
 // fragment opened a tag.
-part checked_links, checked_json
+part checked_links
 
-import html
 import ./addresses { Cursor, Syntax, are_harmless, check_addresses }
 import ./attributes { AttributeKind, attribute_kind }
 import ./escape { Place, escape, without_padding, written_value }
-import ./json_script { JsonStage, ScriptType }
-import ./json_string {
-  Hazards, Marker, ends_in, ends_no_marker, escape_json, escaped_json, stays_in_string, stage_after,
-  longest_marker,
-}
+import ./json_guard { JsonGuard, is_guarded_by }
 import ./links { LinkValue }
+import ./refresh { RefreshWatch }
 import ./refusal { Refusal }
-import ./tokenizer { Ended, Script, Tokenizer, ends_name }
+import ./tokenizer { Ended, Tokenizer }
 
 pub type Tracker {
   pub readonly html: Tokenizer = Tokenizer.new(),
-  http_equiv: Text? = none,            // the latest tag's, in lower case, if it's a <meta>
-  has_early_content: Bool = false,     // whether its `content` got a value before that was known
-  script_type: ScriptType = :unnamed,  // the latest tag's, if it's a <script>
-  json_stage: JsonStage = :outside_string,
-  json_value_end: Size? = none,  // of the latest value in `recent`, if that is in JSON
+  refresh: RefreshWatch = RefreshWatch.new(),
+  json: JsonGuard = JsonGuard.new(),
   link_values: List<LinkValue> = [],  // the values in `recent` that are in a link
   cursor: Cursor? = none,  // at the latest value in `recent`, if that holds any addresses
   pub readonly links: ProofOnly<List<Link>> = proof_only([]),  // the finished ones that hold values
@@ -48,12 +41,19 @@ pub fn Tracker.read(edit self, markup: [u8]) fails Refusal {
       @link_values.clear()
     }
 
-    if @json_value_end is some(end) and @ends_marker_around(end, byte) {
-      fail Refusal.in_script_marker
-    }
+    @json.read_markup(@html, byte)
+    if @html.read_byte(byte) is some(ended) { @note(ended) }
+  }
+}
 
-    @read_byte(byte)
-    if @has_early_content and @is_refresh() { fail Refusal.before_refresh }
+// Tells each watcher what the tokenizer has just come to the end of.
+fn Tracker.note(edit self, ended: Ended) fails Refusal {
+  @cursor = none
+  @json.note(@html, ended)
+  match ended {
+    :tag_open => @refresh = RefreshWatch.new()
+    :attribute_value => @refresh.read_attribute(@html.tag, @html.attribute, @html.attribute_value)
+    :attribute_name | :other => {}
   }
 }
 
@@ -67,7 +67,7 @@ pub fn Tracker.read_value(edit self, value: [u8]) -> (Place, List<u8>) fails Ref
   // leaves them.
   claim if succeeds {
     if result.0 is :json_string(_) {
-      (old self).is_in_json_string() and @is_in_json_string()
+      (old @json).is_in_string(old @html) and @json.is_in_string(@html)
     } else {
       @html.mode is :text | :text_element | :quoted_value(_)
     }
@@ -87,17 +87,17 @@ pub fn Tracker.read_value(edit self, value: [u8]) -> (Place, List<u8>) fails Ref
   claim if succeeds
       and @html.mode is :quoted_value(_)
       and (old @html.attribute is "srcset" | "imagesrcset"
-        or (old @html.attribute == "content" and old @http_equiv == "refresh")) {
+        or (old @html.attribute == "content" and old @refresh.http_equiv == "refresh")) {
     result.0 is :whole_link | :link_part or every byte in value { byte is '0'..='9' | '.' }
   }
 
   Spot { place, cursor } = @spot()
-  if place is :json_string(hazards) { return (place, @read_json_value(hazards.value, value)) }
-  kept = without_padding(place, value)
-  if @html.mode is :quoted_value(_) and @html.attribute == "content" and @http_equiv is none {
-    @has_early_content = true
+  if place is :json_string(hazards) {
+    return (place, @json.read_value(edit @html, hazards.value, value))
   }
 
+  if @html.mode is :quoted_value(_) { @refresh.note_value(@html.attribute) }
+  kept = without_padding(place, value)
   if cursor is some(here) { here.check_value(place, kept) }
   @cursor = cursor
 
@@ -110,85 +110,8 @@ pub fn Tracker.read_value(edit self, value: [u8]) -> (Place, List<u8>) fails Ref
     })
   }
 
-  for byte in bytes { @read_byte(byte) }
+  for byte in bytes { _ = @html.read_byte(byte) }
   (place, bytes)
-}
-
-fn Tracker.read_json_value(edit self, hazards: Hazards, value: [u8]) -> List<u8> {
-  proved require @is_in_json_string() and @is_guarded_by(hazards)
-  claim result == escaped_json(hazards, value)
-  claim @html.mode == old @html.mode and @is_in_json_string()
-  claim @html.history == old @html.history + result
-    and @links == old @links
-    and @link_values == old @link_values
-
-  bytes = escape_json(hazards, value)
-  spec before = self
-  for index, byte in bytes {
-    invariant @html.mode == before.html.mode
-      and @html.tag == before.html.tag
-      and @script_type == before.script_type
-    invariant @html.recent == before.html.recent + bytes[..index]
-    invariant @html.history == before.html.history + bytes[..index]
-    invariant @links == before.links and @link_values == before.link_values
-    invariant stage_after(@json_stage, bytes[index..]) == stage_after(:in_string, bytes)
-
-    proof keeps_mode(self, before, hazards, value, index)
-    @read_byte(byte)
-  }
-
-  proof stays_in_string(hazards, value, true)
-  @json_value_end = @html.recent.size
-  bytes
-}
-
-inline fn Tracker.read_byte(edit self, byte: u8) {
-  if @is_in_json() { @json_stage = @json_stage.after(byte) }
-  if @html.read_byte(byte) is some(ended) { @note(ended) }
-}
-
-fn Tracker.note(edit self, ended: Ended) {
-  @cursor = none
-  @json_value_end = none
-  match ended {
-    :tag_open => {
-      @http_equiv = none
-      @has_early_content = false
-      @script_type = :unnamed
-      @json_stage = :outside_string
-    }
-    :attribute_name => if @html.tag == "script" {
-      @script_type = @script_type.after_name(@html.attribute)
-    }
-
-    // A browser keeps the first of two attributes with one name.
-    :attribute_value if @is_in_http_equiv() and @http_equiv is none =>
-      @http_equiv = html.unescape_attribute(@html.attribute_value.utf8_lossy()).lower_ascii()
-    :attribute_value => @script_type = @script_type.after_value(@html.attribute_value)
-    :other => {}
-  }
-}
-
-fn Tracker.is_in_http_equiv(self) -> Bool {
-  @html.tag == "meta" and @html.attribute == "http-equiv"
-}
-
-fn Tracker.is_refresh(self) -> Bool { @http_equiv == "refresh" }
-
-fn Tracker.is_in_json(self) -> Bool {
-  @script_type is :json and @html.mode is :code_element(_) and @html.tag == "script"
-}
-
-// Whether the byte completes a marker that began before this point in `recent`. Only an empty value
-// can be there, since it has no character to escape.
-fn Tracker.ends_marker_around(self, at: Size, byte: u8) -> Bool {
-  if @html.mode_after(byte) == @html.mode { return false }
-  since = @html.recent[at..]
-  if byte == '>' and @html.has_just_read("--") {
-    since.size < "--".size
-  } else {
-    not since.has('<')
-  }
 }
 
 // Returns how a value has to be escaped here, or fails if no escape would make it safe.
@@ -213,7 +136,7 @@ pub fn Tracker.place(self) -> Place fails Refusal {
 
   // In a script, a value is kept from every marker that the tracker looks for.
   claim if succeeds and result is :json_string(hazards) {
-    @is_in_json_string() and @is_guarded_by(hazards.value)
+    @json.is_in_string(@html) and is_guarded_by(@html, hazards.value)
   }
 
   @spot().place
@@ -230,7 +153,9 @@ fn Tracker.spot(self) -> Spot fails Refusal {
     :quoted_value(_) => @spot_in_attribute()
     :before_value | :unquoted_value => fail Refusal.in_unquoted_attribute(@html.attribute)
     :declaration | :comment | :cdata => fail Refusal.in_comment
-    :code_element(script) if @is_in_json() => Spot { place: @place_in_json(script) }
+    :code_element(script) if @json.is_in_json(@html) => Spot {
+      place: :json_string(Frozen.of(@json.hazards(@html, script))),
+    }
     :code_element(_) => fail Refusal.in_code_element(@html.tag)
     :tag_open | :end_tag_open | :tag_name | :text_element_tag => fail Refusal.in_tag
     :before_attribute | :attribute_name | :after_attribute_name => fail Refusal.in_tag
@@ -242,33 +167,8 @@ fn Tracker.spot(self) -> Spot fails Refusal {
   spot
 }
 
-fn Tracker.place_in_json(self, script: Script) -> Place {
-  if @json_stage is :outside_string { fail Refusal.outside_json_string }
-  if @json_stage is not :in_string { fail Refusal.in_json_escape }
-  var markers = markers_in(script)
-  if @html.doubts.is_in_noscript() { markers.push(:noscript_end) }
-
-  // If this is SVG's script after all, it has tags and character references, as text does.
-  if @html.doubts.may_be_markup() {
-    if @html.previous == '<' { fail Refusal.in_tag }
-    if @html.is_in_reference { fail Refusal.in_reference }
-    markers.extend([:tag, :reference])
-  }
-
-  :json_string(Frozen.of(Hazards(markers, @html.recent)))
-}
-
-// What may end a script, or change where it ends.
-fn markers_in(script: Script) -> List<Marker> {
-  if script is :plain {
-    [:script_end, :comment_start]
-  } else {
-    [:script_end, :script_start, :comment_end]
-  }
-}
-
 fn Tracker.attribute_kind(self) -> AttributeKind {
-  attribute_kind(@html.tag, @html.attribute, @is_refresh())
+  attribute_kind(@html.tag, @html.attribute, @refresh.is_refresh())
 }
 
 fn Tracker.spot_in_attribute(self) -> Spot {
