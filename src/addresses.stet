@@ -5,6 +5,36 @@ import ./escape { Place }
 import ./links { LinkValue, check_link, is_harmless }
 import ./refusal { Refusal }
 
+// The values that have gone into the open attribute, if that holds addresses.
+pub type AddressWatch {
+  pub readonly cursor: Cursor? = none,        // at the latest value
+  pub readonly values: List<LinkValue> = [],  // those that are in a link, which a size isn't
+}
+
+pub fn AddressWatch.new() -> AddressWatch { AddressWatch {} }
+
+// Returns how a value is escaped after what has been written, and the cursor for `add_value`.
+pub fn AddressWatch.place(self, syntax: Syntax, written: [u8]) -> (Place, Cursor) fails Refusal {
+  var cursor = @cursor else Cursor.new(syntax)
+  cursor.read_to_end(written)
+  (cursor.place(written, @values), cursor)
+}
+
+// `text` is the value before it's escaped.
+pub fn AddressWatch.add_value(edit self, cursor: Cursor, text: [u8], value: LinkValue)
+    fails Refusal {
+  cursor.check_value(value.place, text)
+  @cursor = cursor
+  if value.place is :whole_link | :link_part { @values.push(value) }
+}
+
+// Judges the attribute once it has ended, and gets ready for the next.
+pub fn AddressWatch.finish(edit self, written: [u8]) fails Refusal {
+  cursor = @cursor.take() else return
+  if not @values.is_empty() { check_addresses(cursor.syntax, written, @values) }
+  @values.clear()
+}
+
 // How a browser reads an attribute.
 pub table Syntax | first_stage: Stage {
   link           | :before_link
@@ -86,7 +116,7 @@ pub type Cursor {
   open_escape: OpenEscape = :nothing,
 }
 
-pub fn Cursor.new(syntax: Syntax) -> Cursor { Cursor { syntax, stage: syntax.first_stage } }
+fn Cursor.new(syntax: Syntax) -> Cursor { Cursor { syntax, stage: syntax.first_stage } }
 
 // Reads one byte or character reference.
 fn Cursor.step(edit self, written: [u8]) {
@@ -107,12 +137,12 @@ fn Cursor.step(edit self, written: [u8]) {
   }
 }
 
-pub fn Cursor.read_to_end(edit self, written: [u8]) {
+fn Cursor.read_to_end(edit self, written: [u8]) {
   while @at < written.size { @step(written) }
 }
 
 // How a value is escaped here. `earlier` has the values that are already in the attribute's links.
-pub fn Cursor.place(self, written: [u8], earlier: [LinkValue]) -> Place fails Refusal {
+fn Cursor.place(self, written: [u8], earlier: [LinkValue]) -> Place fails Refusal {
   if @begins_link(written, earlier) { return :whole_link }
   match @stage {
     :before_link | :before_word | :before_picture | :before_target => :link_part
@@ -136,7 +166,7 @@ fn Cursor.begins_link(self, written: [u8], earlier: [LinkValue]) -> Bool {
 }
 
 // Fails if the value isn't the kind of thing that belongs here.
-pub fn Cursor.check_value(self, place: Place, value: [u8]) fails Refusal {
+fn Cursor.check_value(self, place: Place, value: [u8]) fails Refusal {
   if place is :link_part and @open_escape is not :nothing { fail Refusal.in_percent_escape }
   match @stage {
     :before_picture if place is :whole_link and is_list(value) => fail Refusal.lists_pictures
@@ -205,8 +235,8 @@ spec fn holds_harmlessly(written: [u8], span: Span, value: LinkValue) -> Bool {
 
 fn Span.holds(self, value: LinkValue) -> Bool { @start <= value.start <= value.end <= @end }
 
-// Judges each address that holds a value, once the attribute has ended.
-pub fn check_addresses(syntax: Syntax, written: [u8], values: [LinkValue]) fails Refusal {
+// Judges each address that holds a value.
+fn check_addresses(syntax: Syntax, written: [u8], values: [LinkValue]) fails Refusal {
   claim if succeeds { are_harmless(syntax, written, values) }
 
   if syntax is :link { return check_link(written, values) }

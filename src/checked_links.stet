@@ -17,33 +17,34 @@ pub spec fn is_harmless_link(page: [u8], link: Link) -> Bool {
     and are_harmless(link.syntax, page[link.start..link.end], link.values)
 }
 
-spec fn Tracker.link_start(self) -> Int { @html.history.size - @html.recent.size }
-
-spec fn Tracker.open_link(self, syntax: Syntax) -> Link {
-  Link { start: @link_start(), end: @html.history.size, syntax, values: @link_values }
+// The attribute that is yet to be checked, if any link in it holds a value.
+spec fn Tracker.open_links(self, end: Int, written: [u8]) -> [Link] {
+  cursor = @addresses.cursor else return []
+  if @addresses.values.is_empty() { return [] }
+  [Link { start: end - written.size, end, syntax: cursor.syntax, values: @addresses.values }]
 }
 
 // Whether a value begins here in a link that has been checked, or in one that will be when it ends.
 pub spec fn Tracker.is_in_link(self, at: Int) -> Bool {
   (any link in @links { link.has_value_at(at) })
-    or (@cursor is some(cursor) and @open_link(cursor.syntax).has_value_at(at))
+    or any link in @open_links(@html.history.size, @html.recent) { link.has_value_at(at) }
 }
 
 pub spec fn Tracker.is_sound(self) -> Bool {
   (every link in @links { is_harmless_link(@html.history, link) })
     and if @html.mode is :quoted_value(quote) {
-      start = @link_start()
+      start = @html.history.size - @html.recent.size
       start > 0
         and @html.history[start - 1] == quote.byte
         and @html.history[start..] == @html.recent
         and not @html.recent.has(quote.byte)
-        and if @cursor is some(cursor) {
+        and if @addresses.cursor is some(cursor) {
           cursor.syntax == @attribute_kind().syntax()
         } else {
-          @link_values.is_empty()
+          @addresses.values.is_empty()
         }
     } else {
-      @cursor is none and @link_values.is_empty()
+      @addresses.cursor is none and @addresses.values.is_empty()
     }
 }
 

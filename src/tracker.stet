@@ -4,7 +4,7 @@
 // fragment opened a tag.
 part checked_links
 
-import ./addresses { Cursor, Syntax, are_harmless, check_addresses }
+import ./addresses { AddressWatch, Cursor, Syntax, are_harmless }
 import ./attributes { AttributeKind, attribute_kind }
 import ./escape { Place, escape, without_padding, written_value }
 import ./json_guard { JsonGuard, is_guarded_by }
@@ -13,12 +13,12 @@ import ./refresh { RefreshWatch }
 import ./refusal { Refusal }
 import ./tokenizer { Ended, Tokenizer }
 
+// The tokenizer follows the HTML, and each of the next three has the rules for one part of it.
 pub type Tracker {
   pub readonly html: Tokenizer = Tokenizer.new(),
+  addresses: AddressWatch = AddressWatch.new(),
   refresh: RefreshWatch = RefreshWatch.new(),
   json: JsonGuard = JsonGuard.new(),
-  link_values: List<LinkValue> = [],  // the values in `recent` that are in a link
-  cursor: Cursor? = none,  // at the latest value in `recent`, if that holds any addresses
   pub readonly links: ProofOnly<List<Link>> = proof_only([]),  // the finished ones that hold values
 }
 
@@ -29,17 +29,8 @@ pub fn Tracker.read(edit self, markup: [u8]) fails Refusal {
   claim if succeeds and (old self).is_sound() { @follows(old self, markup) }
 
   for index, byte in markup {
-    // An open link only ends at its quote, so it can't get past the check below.
+    // An open link only ends with its attribute, so it can't get past the check in `note`.
     invariant if (old self).is_sound() { @follows(old self, markup[..index]) }
-
-    if not @link_values.is_empty()
-        and @cursor is some(cursor)
-        and @html.mode is :quoted_value(quote)
-        and byte == quote.byte {
-      check_addresses(cursor.syntax, @html.recent, @link_values)
-      @links = proof_only(@links + [@open_link(cursor.syntax)])
-      @link_values.clear()
-    }
 
     @json.read_markup(@html, byte)
     if @html.read_byte(byte) is some(ended) { @note(ended) }
@@ -48,11 +39,14 @@ pub fn Tracker.read(edit self, markup: [u8]) fails Refusal {
 
 // Tells each watcher what the tokenizer has just come to the end of.
 fn Tracker.note(edit self, ended: Ended) fails Refusal {
-  @cursor = none
   @json.note(@html, ended)
   match ended {
     :tag_open => @refresh = RefreshWatch.new()
-    :attribute_value => @refresh.read_attribute(@html.tag, @html.attribute, @html.attribute_value)
+    :attribute_value => {
+      @links = proof_only(@links + @open_links(@html.history.size - 1, @html.attribute_value))
+      @addresses.finish(@html.attribute_value)
+      @refresh.read_attribute(@html.tag, @html.attribute, @html.attribute_value)
+    }
     :attribute_name | :other => {}
   }
 }
@@ -98,16 +92,10 @@ pub fn Tracker.read_value(edit self, value: [u8]) -> (Place, List<u8>) fails Ref
 
   if @html.mode is :quoted_value(_) { @refresh.note_value(@html.attribute) }
   kept = without_padding(place, value)
-  if cursor is some(here) { here.check_value(place, kept) }
-  @cursor = cursor
-
   bytes = escape(place, kept)
-  if place is :whole_link | :link_part {
-    @link_values.push(LinkValue {
-      start: @html.recent.size,
-      end: @html.recent.size + bytes.size,
-      place,
-    })
+  if cursor is some(here) {
+    start = @html.recent.size
+    @addresses.add_value(here, kept, LinkValue { start, end: start + bytes.size, place })
   }
 
   for byte in bytes { _ = @html.read_byte(byte) }
@@ -183,7 +171,6 @@ fn Tracker.spot_in_attribute(self) -> Spot {
 }
 
 fn Tracker.spot_in_addresses(self, syntax: Syntax) -> Spot {
-  var cursor = @cursor else Cursor.new(syntax)
-  cursor.read_to_end(@html.recent)
-  Spot { place: cursor.place(@html.recent, @link_values), cursor }
+  (place, cursor) = @addresses.place(syntax, @html.recent)
+  Spot { place, cursor }
 }
