@@ -189,30 +189,60 @@ fn is_list(value: [u8]) -> Bool {
 // Where an address is in its attribute.
 data Span { start: Size, end: Size }
 
-// A refresh's address only counts if it follows `url=` with no quote.
+// The addresses that a browser finds in a whole attribute.
 fn addresses(syntax: Syntax, written: [u8]) -> List<Span> {
-  var cursor = Cursor.new(syntax), spans = List<Span>(), start: Size = 0
-  if syntax is :ping { spans.push(Span { start, end: start }) }
+  match syntax {
+    :link => [Span { start: 0, end: written.size }]
+    :ping => ping_addresses(written)
+    :srcset => picture_addresses(written)
+    :refresh => if refresh_address(written) is some(address) { [address] } else { [] }
+  }
+}
+
+// Each space ends an address. Like an `href`, that may be empty.
+fn ping_addresses(written: [u8]) -> List<Span> {
+  var cursor = Cursor.new(:ping), found = List<Span>(), start: Size = 0
   while cursor.at < written.size {
+    end = cursor.at
     cursor.step(written)
-    match cursor.stage {
-      // Like an `href`, a ping's or a refresh's address may be empty, and a refresh's may begin
-      // with spaces.
-      :before_word | :before_target if syntax is :ping or spans.is_empty() => {
-        start = cursor.at
-        spans.push(Span { start, end: start })
-      }
-      :word | :picture | :before_target | :link => {
-        if spans.last()?.start == start { _ = spans.pop() }
-        spans.push(Span { start, end: cursor.at })
-      }
-      :picture_comma => {}
-      :quoted_target => return []
-      else => start = cursor.at
+    if cursor.stage is :before_word {
+      found.push(Span { start, end })
+      start = cursor.at
     }
   }
 
-  spans
+  found.push(Span { start, end: written.size })
+  found
+}
+
+// A picture's address is never empty, and leaves out any commas at its end.
+fn picture_addresses(written: [u8]) -> List<Span> {
+  var cursor = Cursor.new(:srcset), found = List<Span>()
+  while cursor.at < written.size {
+    before = cursor
+    cursor.step(written)
+    if cursor.stage is not :picture { continue }
+    if before.stage is :before_picture {
+      found.push(Span { start: before.at, end: cursor.at })
+    } else {
+      found[found.size - 1].end = cursor.at
+    }
+  }
+
+  found
+}
+
+// It's all that follows `url=`, even if that is nothing, unless it begins with a quote.
+fn refresh_address(written: [u8]) -> Span? {
+  var cursor = Cursor.new(:refresh)
+  while cursor.stage is not :before_target {
+    if cursor.at >= written.size { return none }
+    cursor.step(written)
+  }
+
+  start = cursor.at
+  cursor.read_to_end(written)
+  if cursor.stage is :quoted_target { none } else { Span { start, end: written.size } }
 }
 
 // Whether each of the values is in an address that isn't a script.
@@ -239,7 +269,6 @@ fn Span.holds(self, value: LinkValue) -> Bool { @start <= value.start <= value.e
 fn check_addresses(syntax: Syntax, written: [u8], values: [LinkValue]) fails Refusal {
   claim if succeeds { are_harmless(syntax, written, values) }
 
-  if syntax is :link { return check_link(written, values) }
   spans = addresses(syntax, written)
   var done: Size = 0
   for span in spans {
