@@ -187,12 +187,12 @@ fn is_list(value: [u8]) -> Bool {
 }
 
 // Where an address is in its attribute.
-data Span { start: Size, end: Size }
+data Address { start: Size, end: Size }
 
 // The addresses that a browser finds in a whole attribute.
-fn addresses(syntax: Syntax, written: [u8]) -> List<Span> {
+fn addresses(syntax: Syntax, written: [u8]) -> List<Address> {
   match syntax {
-    :link => [Span { start: 0, end: written.size }]
+    :link => [Address { start: 0, end: written.size }]
     :ping => ping_addresses(written)
     :srcset => picture_addresses(written)
     :refresh => if refresh_address(written) is some(address) { [address] } else { [] }
@@ -200,30 +200,30 @@ fn addresses(syntax: Syntax, written: [u8]) -> List<Span> {
 }
 
 // Each space ends an address. Like an `href`, that may be empty.
-fn ping_addresses(written: [u8]) -> List<Span> {
-  var cursor = Cursor.new(:ping), found = List<Span>(), start: Size = 0
+fn ping_addresses(written: [u8]) -> List<Address> {
+  var cursor = Cursor.new(:ping), found = List<Address>(), start: Size = 0
   while cursor.at < written.size {
     end = cursor.at
     cursor.step(written)
     if cursor.stage is :before_word {
-      found.push(Span { start, end })
+      found.push(Address { start, end })
       start = cursor.at
     }
   }
 
-  found.push(Span { start, end: written.size })
+  found.push(Address { start, end: written.size })
   found
 }
 
 // A picture's address is never empty, and leaves out any commas at its end.
-fn picture_addresses(written: [u8]) -> List<Span> {
-  var cursor = Cursor.new(:srcset), found = List<Span>()
+fn picture_addresses(written: [u8]) -> List<Address> {
+  var cursor = Cursor.new(:srcset), found = List<Address>()
   while cursor.at < written.size {
     before = cursor
     cursor.step(written)
     if cursor.stage is not :picture { continue }
     if before.stage is :before_picture {
-      found.push(Span { start: before.at, end: cursor.at })
+      found.push(Address { start: before.at, end: cursor.at })
     } else {
       found[found.size - 1].end = cursor.at
     }
@@ -233,7 +233,7 @@ fn picture_addresses(written: [u8]) -> List<Span> {
 }
 
 // It's all that follows `url=`, even if that is nothing, unless it begins with a quote.
-fn refresh_address(written: [u8]) -> Span? {
+fn refresh_address(written: [u8]) -> Address? {
   var cursor = Cursor.new(:refresh)
   while cursor.stage is not :before_target {
     if cursor.at >= written.size { return none }
@@ -242,42 +242,42 @@ fn refresh_address(written: [u8]) -> Span? {
 
   start = cursor.at
   cursor.read_to_end(written)
-  if cursor.stage is :quoted_target { none } else { Span { start, end: written.size } }
+  if cursor.stage is :quoted_target { none } else { Address { start, end: written.size } }
 }
 
 // Whether each of the values is in an address that isn't a script.
 pub spec fn are_harmless(syntax: Syntax, written: [u8], values: [LinkValue]) -> Bool {
   if syntax is :link { return is_harmless(written) }
   if written.size > 1 << 48 { return false }  // No page is that long.
-  if addresses(syntax, written) returns spans {
+  if addresses(syntax, written) returns found {
     return every value in values {
-      any span in spans { holds_harmlessly(written, span, value) }
+      any address in found { holds_harmlessly(written, address, value) }
     }
   }
 
   false
 }
 
-spec fn holds_harmlessly(written: [u8], span: Span, value: LinkValue) -> Bool {
-  span.start <= value.start <= value.end <= span.end <= written.size
-    and is_harmless(written[span.start..span.end])
+spec fn holds_harmlessly(written: [u8], address: Address, value: LinkValue) -> Bool {
+  address.start <= value.start <= value.end <= address.end <= written.size
+    and is_harmless(written[address.start..address.end])
 }
 
-fn Span.holds(self, value: LinkValue) -> Bool { @start <= value.start <= value.end <= @end }
+fn Address.holds(self, value: LinkValue) -> Bool { @start <= value.start <= value.end <= @end }
 
 // Judges each address that holds a value.
 fn check_addresses(syntax: Syntax, written: [u8], values: [LinkValue]) fails Refusal {
   claim if succeeds { are_harmless(syntax, written, values) }
 
-  spans = addresses(syntax, written)
+  found = addresses(syntax, written)
   var done: Size = 0
-  for span in spans {
+  for address in found {
     invariant done <= values.size and every i in 0..done {
-      any checked in spans { holds_harmlessly(written, checked, values[i]) }
+      any checked in found { holds_harmlessly(written, checked, values[i]) }
     }
 
-    held = span.first_values(values[done..])
-    if not held.is_empty() { check_link(written[span.start..span.end], held) }
+    held = address.first_values(values[done..])
+    if not held.is_empty() { check_link(written[address.start..address.end], held) }
     done += held.size
   }
 
@@ -288,7 +288,7 @@ fn check_addresses(syntax: Syntax, written: [u8], values: [LinkValue]) fails Ref
 }
 
 // The first of the values, as many as the address holds, with positions counted from its start.
-fn Span.first_values(self, values: [LinkValue]) -> List<LinkValue> {
+fn Address.first_values(self, values: [LinkValue]) -> List<LinkValue> {
   count = values.find_where(value => not @holds(value)) else values.size
   values[..count].map(value => LinkValue {
     ..value,

@@ -2,36 +2,45 @@
 part of tracker
 
 // Where an attribute that holds addresses is in the page, and the values that are in those.
-pub spec data Link { start: Int, end: Int, syntax: Syntax, values: List<LinkValue> }
+pub spec data LinkAttribute { start: Int, end: Int, syntax: Syntax, values: List<LinkValue> }
 
-pub spec fn Link.has_value_at(self, at: Int) -> Bool {
+pub spec fn LinkAttribute.has_value_at(self, at: Int) -> Bool {
   @start <= at < @end and any value in @values { @start + value.start == at }
 }
 
-// Whether the link is all that is between two quotes, and none of its values is in a script.
-pub spec fn is_harmless_link(page: [u8], link: Link) -> Bool {
-  0 < link.start <= link.end < page.size
-    and page[link.start - 1] is '"' | '\''
-    and page[link.end] == page[link.start - 1]
-    and not page[link.start..link.end].has(page[link.end])
-    and are_harmless(link.syntax, page[link.start..link.end], link.values)
+// Whether the attribute is all that is between two quotes, and none of its values is in a script.
+pub spec fn is_harmless_attribute(page: [u8], attribute: LinkAttribute) -> Bool {
+  0 < attribute.start <= attribute.end < page.size
+    and page[attribute.start - 1] is '"' | '\''
+    and page[attribute.end] == page[attribute.start - 1]
+    and not page[attribute.start..attribute.end].has(page[attribute.end])
+    and are_harmless(attribute.syntax, page[attribute.start..attribute.end], attribute.values)
 }
 
 // The attribute that is yet to be checked, if any link in it holds a value.
-spec fn Tracker.open_links(self, end: Int, written: [u8]) -> [Link] {
+spec fn Tracker.open_attribute(self, end: Int, written: [u8]) -> [LinkAttribute] {
   cursor = @addresses.cursor else return []
   if @addresses.values.is_empty() { return [] }
-  [Link { start: end - written.size, end, syntax: cursor.syntax, values: @addresses.values }]
+  [
+    LinkAttribute {
+      start: end - written.size,
+      end,
+      syntax: cursor.syntax,
+      values: @addresses.values,
+    },
+  ]
 }
 
 // Whether a value begins here in a link that has been checked, or in one that will be when it ends.
 pub spec fn Tracker.is_in_link(self, at: Int) -> Bool {
-  (any link in @links { link.has_value_at(at) })
-    or any link in @open_links(@html.history.size, @html.recent) { link.has_value_at(at) }
+  (any attribute in @checked { attribute.has_value_at(at) })
+    or any attribute in @open_attribute(@html.history.size, @html.recent) {
+      attribute.has_value_at(at)
+    }
 }
 
 pub spec fn Tracker.is_sound(self) -> Bool {
-  (every link in @links { is_harmless_link(@html.history, link) })
+  (every attribute in @checked { is_harmless_attribute(@html.history, attribute) })
     and if @html.mode is :quoted_value(quote) {
       start = @html.history.size - @html.recent.size
       start > 0

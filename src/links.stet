@@ -55,53 +55,53 @@ fn check_scheme(written: [u8], fixed_size: Size) fails Refusal {
 // Fails if the values lead a link away from where the template points it. No escape helps, since a
 // value can do that by being empty, and a browser reads `%2E` as a dot.
 fn check_destination(written: [u8], values: [LinkValue]) fails Refusal {
-  link = Address.new(written, values)
+  link = DecodedLink.new(written, values)
   if link.leaves_site() { fail Refusal.leaves_site(link.text) }
   if link.lengthens_host() { fail Refusal.lengthens_host }
   if link.leaves_folder() { fail Refusal.leaves_folder }
 }
 
 // A link as a browser reads it, and where each value is in that.
-type Address { text: Text, values: List<LinkValue> }
+type DecodedLink { text: Text, values: List<LinkValue> }
 
 // No value follows an unfinished character reference, so the runs between them decode separately.
-fn Address.new(written: [u8], values: [LinkValue]) -> Address {
-  var address = Address { text: "", values: [] }, start = 0
+fn DecodedLink.new(written: [u8], values: [LinkValue]) -> DecodedLink {
+  var link = DecodedLink { text: "", values: [] }, start = 0
   for value in values {
-    add_as_browser_reads(edit address.text, written[start..value.start])
-    value_start = address.text.size
-    add_as_browser_reads(edit address.text, written[value.start..value.end])
-    address.values.push(LinkValue { ..value, start: value_start, end: address.text.size })
+    add_as_browser_reads(edit link.text, written[start..value.start])
+    value_start = link.text.size
+    add_as_browser_reads(edit link.text, written[value.start..value.end])
+    link.values.push(LinkValue { ..value, start: value_start, end: link.text.size })
     start = value.end
   }
 
-  add_as_browser_reads(edit address.text, written[start..])
+  add_as_browser_reads(edit link.text, written[start..])
 
   // A browser also ignores spaces and control characters after a link.
-  size = if address.text.bytes.find_last_where(byte => byte > ' ') is some(last) {
+  size = if link.text.bytes.find_last_where(byte => byte > ' ') is some(last) {
     last + 1
   } else {
     0
   }
 
-  address.text.truncate(size)
-  for edit value in address.values {
+  link.text.truncate(size)
+  for edit value in link.values {
     value.start = min(value.start, size)
     value.end = min(value.end, size)
   }
 
-  address
+  link
 }
 
 // The scheme, which is empty if there is none, and where the rest of the link begins.
-fn Address.scheme(self) -> (Text, Size) {
+fn DecodedLink.scheme(self) -> (Text, Size) {
   scheme = scheme_of(@text) else return ("", 0)
   (scheme, scheme.size + 1)
 }
 
 // Whether a value ends just before one of the slashes that come before a host. That is then a host
 // though the template wrote it as a path, unless the template wrote all of a `//` itself.
-fn Address.leaves_site(self) -> Bool {
+fn DecodedLink.leaves_site(self) -> Bool {
   (scheme, start) = @scheme()
   end = @text.skip(start, slashes)
   has_lone_slash = end == start + 1 and always_has_host(scheme)
@@ -111,7 +111,7 @@ fn Address.leaves_site(self) -> Bool {
 // Where a link's host is. The port, with its colon, is from `end` to `port_end`.
 data Host { start: Size, end: Size, port_end: Size }
 
-fn Address.host(self) -> Host? {
+fn DecodedLink.host(self) -> Host? {
   var start = try @after_host_slashes()
   port_end = if @text[start..].find_in(host_ends) is some(size) { start + size } else { @text.size }
   if @text[start..port_end].find_last('@') is some(user_size) { start += user_size + 1 }
@@ -121,7 +121,7 @@ fn Address.host(self) -> Host? {
   Host { start, end: bracket + @text[bracket..port_end].find_or_end(':'), port_end }
 }
 
-fn Address.after_host_slashes(self) -> Size? {
+fn DecodedLink.after_host_slashes(self) -> Size? {
   (scheme, start) = @scheme()
   end = @text.skip(start, slashes)
   has_host = if scheme.is_empty() { end >= 2 } else { always_has_host(scheme) or end == start + 2 }
@@ -133,7 +133,7 @@ fn always_has_host(scheme: Str) -> Bool { scheme is "http" | "https" | "ftp" | "
 
 // Whether a value continues a name or a number in the host or the port, after the last dot that
 // the template put in the host.
-fn Address.lengthens_host(self) -> Bool {
+fn DecodedLink.lengthens_host(self) -> Bool {
   host = @host() else return false
   var markup_end = host.end
   for value in reverse @values {
@@ -153,7 +153,7 @@ fn Address.lengthens_host(self) -> Bool {
 fn is_in_name(byte: u8) -> Bool { byte.is_letter() or byte.is_digit() or byte >= 0x80 }
 
 // Whether a `.` or `..` in the path holds a value that should be only a part of the link.
-fn Address.leaves_folder(self) -> Bool {
+fn DecodedLink.leaves_folder(self) -> Bool {
   part_ends = Set.of(@values.filter(value => value.place is :link_part).map(value => value.end))
 
   // In `https:..`, a browser may read the rest as a relative link.

@@ -2,7 +2,7 @@
 import ./escape { Place, is_allowed, written_value }
 import ./origin { Origin, Problem }
 import ./refusal { Refusal }
-import ./tracker { Tracker, is_harmless_link }
+import ./tracker { Tracker, is_harmless_attribute }
 
 pub type Content = markup | value(Place)
 
@@ -75,8 +75,8 @@ pub spec fn Page.is_tracked(self) -> Bool {
 pub spec fn Page.has_harmless_links(self) -> Bool {
   every piece in @pieces {
     if piece.content is :value(:whole_link | :link_part) {
-      any link in @tracker.links {
-        link.has_value_at(piece.start) and is_harmless_link(@bytes, link)
+      any attribute in @tracker.checked {
+        attribute.has_value_at(piece.start) and is_harmless_attribute(@bytes, attribute)
       }
     }
   }

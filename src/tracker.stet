@@ -19,7 +19,8 @@ pub type Tracker {
   addresses: AddressWatch = AddressWatch.new(),
   refresh: RefreshWatch = RefreshWatch.new(),
   json: JsonGuard = JsonGuard.new(),
-  pub readonly links: ProofOnly<List<Link>> = proof_only([]),  // the finished ones that hold values
+  // The finished attributes whose links hold values.
+  pub readonly checked: ProofOnly<List<LinkAttribute>> = proof_only([]),
 }
 
 pub fn Tracker.new() -> Tracker { Tracker {} }
@@ -43,7 +44,8 @@ fn Tracker.note(edit self, ended: Ended) fails Refusal {
   match ended {
     :tag_open => @refresh = RefreshWatch.new()
     :attribute_value => {
-      @links = proof_only(@links + @open_links(@html.history.size - 1, @html.attribute_value))
+      @checked =
+        proof_only(@checked + @open_attribute(@html.history.size - 1, @html.attribute_value))
       @addresses.finish(@html.attribute_value)
       @refresh.read_attribute(@html.tag, @html.attribute, @html.attribute_value)
     }
