@@ -66,7 +66,7 @@ pub type Stage =
   | without_url  // in a refresh that has something else where `url=` would be
 
 // All whitespace is given as a space, and letters are in lower case.
-table stage_after(stage: Stage, byte: u8) -> Stage {
+table next_stage(stage: Stage, byte: u8) -> Stage {
   :before_link                            | ' '                => :before_link
   :before_link or :link                   | _                  => :link
   :before_word or :word                   | ' '                => :before_word
@@ -128,7 +128,7 @@ fn Cursor.step(edit self, written: [u8]) {
     @at += size
   }
 
-  @stage = stage_after(@stage, if byte.is_space() { ' ' } else { byte.lower_ascii() })
+  @stage = next_stage(@stage, if byte.is_space() { ' ' } else { byte.lower_ascii() })
 
   // A browser ignores tabs and line breaks in an address, where they don't end it.
   is_ignored = @stage is :link and byte is '\t' | '\n' | '\r'

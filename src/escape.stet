@@ -49,7 +49,8 @@ fn needs_percent(place: Place, byte: u8) -> Bool {
   }
 }
 
-fn hex_digit(digit: u8) -> u8 {
+// Percent escapes are in capitals, as in `%2F`, and JSON's aren't.
+fn upper_hex_digit(digit: u8) -> u8 {
   require digit < 16
 
   if digit < 10 { '0' + digit } else { 'A' + (digit - 10) }
@@ -59,7 +60,7 @@ fn add_byte(edit out: List<u8>, place: Place, byte: u8) {
   claim out == old out + spelling(place, byte)
 
   if needs_percent(place, byte) {
-    out.extend(['%', hex_digit(byte / 16), hex_digit(byte % 16)])
+    out.extend(['%', upper_hex_digit(byte / 16), upper_hex_digit(byte % 16)])
     return
   }
 
@@ -110,7 +111,10 @@ pub fn escape(place: Place, value: [u8]) -> List<u8> {
 }
 
 spec fn spelling(place: Place, byte: u8) -> [u8] {
-  if needs_percent(place, byte) { return ['%', hex_digit(byte / 16), hex_digit(byte % 16)] }
+  if needs_percent(place, byte) {
+    return ['%', upper_hex_digit(byte / 16), upper_hex_digit(byte % 16)]
+  }
+
   match byte {
     '&' => "&amp;".bytes
     '<' => "&lt;".bytes
@@ -177,14 +181,16 @@ spec fn without_first_line_break(page: [u8]) -> [u8] {
 // What a server reads from one part of a link.
 spec fn without_percents(part: [u8]) -> [u8] {
   first = part.first() else return []
-  if part is ['%', high, low, ..] and hex_value(high) is some(h) and hex_value(low) is some(l) {
+  if part is ['%', high, low, ..]
+      and upper_hex_value(high) is some(h)
+      and upper_hex_value(low) is some(l) {
     return [h * 16 + l] + without_percents(part[3..])
   }
 
   [first] + without_percents(part[1..])
 }
 
-spec fn hex_value(digit: u8) -> u8? {
+spec fn upper_hex_value(digit: u8) -> u8? {
   match digit {
     '0'..='9' => digit - '0'
     'A'..='F' => digit - 'A' + 10

@@ -4,8 +4,8 @@ part checked_json
 
 import ./json_script { JsonStage, ScriptType }
 import ./json_string {
-  Hazards, Marker, ends_in, ends_no_marker, escape_json, escaped_json, longest_marker, stage_after,
-  stays_in_string,
+  Hazards, Marker, ends_in, ends_no_marker, escape_json, escaped_json, longest_marker,
+  json_stage_after, stays_in_string,
 }
 import ./refusal { Refusal }
 import ./tokenizer { Ended, Script, Tokenizer, ends_name }
@@ -96,7 +96,7 @@ pub fn JsonGuard.read_value(
     invariant html.mode == before.mode and html.tag == before.tag
     invariant html.recent == before.recent + bytes[..index]
     invariant html.history == before.history + bytes[..index]
-    invariant stage_after(@stage, bytes[index..]) == stage_after(:in_string, bytes)
+    invariant json_stage_after(@stage, bytes[index..]) == json_stage_after(:in_string, bytes)
 
     proof keeps_mode(html, before, hazards, value, index)
     @stage = @stage.after(byte)

@@ -50,7 +50,8 @@ fn Hazards.is_at(self, value: [u8], at: Size) -> Bool {
     or (at == 0 and @markers.any(marker => could_go_on(@before, value, marker.text)))
 }
 
-fn hex_digit(digit: u8) -> u8 {
+// JSON's escapes are in lower case, as in `\u003c`, and a link's aren't.
+fn lower_hex_digit(digit: u8) -> u8 {
   require digit < 16
 
   if digit < 10 { '0' + digit } else { 'a' + (digit - 10) }
@@ -65,7 +66,7 @@ fn add_byte(edit out: List<u8>, byte: u8, is_hazard: Bool) {
     '\r' => out.extend(`\r`)
     '\t' => out.extend(`\t`)
     _ if byte < 0x20 or (byte < 0x80 and is_hazard) =>
-      out.extend(['\\', 'u', '0', '0', hex_digit(byte / 16), hex_digit(byte % 16)])
+      out.extend(['\\', 'u', '0', '0', lower_hex_digit(byte / 16), lower_hex_digit(byte % 16)])
     else => out.push(byte)
   }
 }
@@ -118,8 +119,8 @@ spec fn spelling(byte: u8, is_hazard: Bool) -> [u8] {
       'u',
       '0',
       '0',
-      hex_digit(byte / 16),
-      hex_digit(byte % 16),
+      lower_hex_digit(byte / 16),
+      lower_hex_digit(byte % 16),
     ]
     else => [byte]
   }
@@ -150,14 +151,15 @@ pub spec fn string_contents(script: [u8]) -> [u8] {
     ['\\', 'n', ..] => ['\n'] + string_contents(script[2..])
     ['\\', 'r', ..] => ['\r'] + string_contents(script[2..])
     ['\\', 't', ..] => ['\t'] + string_contents(script[2..])
-    ['\\', 'u', '0', '0', high, low, ..] if high is '0'..='7' and hex_value(low) is some(digit) =>
-      [(high - '0') * 16 + digit] + string_contents(script[6..])
+    ['\\', 'u', '0', '0', high, low, ..]
+      if high is '0'..='7' and lower_hex_value(low) is some(digit) =>
+        [(high - '0') * 16 + digit] + string_contents(script[6..])
     [] | ['"' | '\\' | 0..=0x1f, ..] => []
     [first, ..] => [first] + string_contents(script[1..])
   }
 }
 
-spec fn hex_value(digit: u8) -> u8? {
+spec fn lower_hex_value(digit: u8) -> u8? {
   match digit {
     '0'..='9' => digit - '0'
     'a'..='f' => digit - 'a' + 10
@@ -171,14 +173,14 @@ pub proof fn json_reads_back(hazards: Hazards, value: [u8], is_start: Bool, afte
   if not value.is_empty() { json_reads_back(hazards, value[1..], false, after) }
 }
 
-pub spec fn stage_after(stage: JsonStage, script: [u8]) -> JsonStage {
+pub spec fn json_stage_after(stage: JsonStage, script: [u8]) -> JsonStage {
   first = script.first() else return stage
-  stage_after(stage.after(first), script[1..])
+  json_stage_after(stage.after(first), script[1..])
 }
 
 // The renderer also finds that the string goes on, with no escape left open.
 pub proof fn stays_in_string(hazards: Hazards, rest: [u8], is_start: Bool) {
-  claim stage_after(:in_string, spelled(hazards, rest, is_start)) is :in_string
+  claim json_stage_after(:in_string, spelled(hazards, rest, is_start)) is :in_string
 
   if not rest.is_empty() { stays_in_string(hazards, rest[1..], false) }
 }

@@ -12,27 +12,27 @@ type Templates = Map<Text, Frozen<Template>>
 pub type Library { lineages: Map<Text, Frozen<Lineage>> }
 
 // `read` returns the text of the template with a given name. This only fails with Unreadable for
-// the page itself, since any other name is a mistake in the template that has it.
-pub fn Library.load(page_name: Str, read: fn(Str) -> Text fails Unreadable) -> Library
+// `template` itself, since any other name is a mistake in the template that has it.
+pub fn Library.load(template: Str, read: fn(Str) -> Text fails Unreadable) -> Library
     fails Problem | Unreadable {
   claim if succeeds {
     any read_all(_, _, _) returned templates { result.is_made_of(templates) }
   }
 
-  page = Frozen.of(Template.parse(page_name, read(page_name)))
+  first = Frozen.of(Template.parse(template, read(template)))
   var known = Templates()
-  known[page_name] = page
-  Library.link(read_all(known, page.references(), read))
+  known[template] = first
+  Library.link(read_all(known, first.references(), read))
 }
 
 // Like `load`, for all the templates that a plan names.
-pub fn Library.load_all(pages: [Reference], read: fn(Str) -> Text fails Unreadable) -> Library
+pub fn Library.load_all(named: [Reference], read: fn(Str) -> Text fails Unreadable) -> Library
     fails Problem {
   claim if succeeds {
     any read_all(_, _, _) returned templates { result.is_made_of(templates) }
   }
 
-  Library.link(read_all(Templates(), pages.reversed(), read))
+  Library.link(read_all(Templates(), named.reversed(), read))
 }
 
 // Whether each name leads to the template that was read for it, and then to its layouts in order.

@@ -27,14 +27,14 @@ type Command =
   | build(folder: cli.File, plan: Text, BuildOptions)      // save every page of a plan
 
 data RenderOptions {
-  out: cli.File?,  // save the page here instead of printing it
-  page: Text?,     // take PAGE as a plan, and write its page that has this path
+  out: cli.File?,    // save the page here instead of printing it
+  page_path: Text?,  // take PAGE as a plan, and write its page that has this path
 }
 
 data ExplainOptions {
-  at: Position?,  // explain just this line or character of the page
-  find: Text?,    // explain just the places where the page has this text
-  page: Text?,    // take PAGE as a plan, and explain its page that has this path
+  at: Position?,     // explain just this line or character of the page
+  find: Text?,       // explain just the places where the page has this text
+  page_path: Text?,  // take PAGE as a plan, and explain its page that has this path
 } where at is none or find is none, "give --at or --find, but not both"
 
 data BuildOptions {
@@ -44,10 +44,10 @@ data BuildOptions {
 type Position = Text where Selection.parse_position(it) is not none, "must be LINE or LINE:COLUMN"
 
 Options is cli.Cli { data as "-d --data FILE", command as "COMMAND" }
-RenderOptions is cli.Cli { out as "-o --out FILE", page as "--page PATH" }
+RenderOptions is cli.Cli { out as "-o --out FILE", page_path as "--page PATH" }
 
 ExplainOptions is cli.Cli {
-  at as "--at POSITION", find as "--find TEXT", page as "--page PATH"
+  at as "--at POSITION", find as "--find TEXT", page_path as "--page PATH"
 }
 
 BuildOptions is cli.Cli { out as "-o --out DIR" }
@@ -74,7 +74,7 @@ fn main() -> u8 {
     failure = match e {
       Failure(known) => known
       Problem(problem) => Failure { exit: :bad_template, message: problem.text() }
-      Unreadable(page) => Failure { exit: :bad_input, message: page.text() }
+      Unreadable(template) => Failure { exit: :bad_input, message: template.text() }
       io.Error(error) => Failure { exit: :lost_output, message: error.unquoted() }
     }
 
@@ -93,7 +93,7 @@ fn run(options: Options) fails Failure | Problem | Unreadable | io.Error {
   // What is written is the rendered page itself, or an explanation.
   claim before write(_, bytes) {
     options.command is :explain(_, _, _)
-      or any render(_, _, _, _, _) returned page { bytes == page.bytes }
+      or any render(_, _, _, _) returned page { bytes == page.bytes }
   }
 
   // A build makes and changes nothing until all its pages have been rendered, and saves just those.
@@ -104,13 +104,13 @@ fn run(options: Options) fails Failure | Problem | Unreadable | io.Error {
   claim never uses files except [files.read, io.save_or_print, publish]
 
   match options.command {
-    :render(folder, name, RenderOptions { out, page: path }) => {
-      (sources, page) = one_page(folder.path(), name, path, options.data)
+    :render(folder, name, RenderOptions { out, page_path }) => {
+      (sources, page) = one_page(folder.path(), name, page_path, options.data)
       if out is some(file) { check_not_input(file, folder.path(), sources, options.data) }
       write(out?.path(), page.bytes)
     }
     :explain(folder, name, explain_options) => {
-      (_, page) = one_page(folder.path(), name, explain_options.page, options.data)
+      (_, page) = one_page(folder.path(), name, explain_options.page_path, options.data)
       report = explain(page, explain_options.selection()) catch e {
         fail Failure { exit: :bad_input, message: e.message }
       }
@@ -122,12 +122,13 @@ fn run(options: Options) fails Failure | Problem | Unreadable | io.Error {
   }
 }
 
-// Renders a template, or with `path` a page of a plan. It also returns the names that were read.
-fn one_page(folder: Path, name: Str, path: Text?, data: cli.File?) -> (List<Text>, Page) {
+// Renders the named template, or with `page_path` one page of the named plan. It also returns the
+// names that were read.
+fn one_page(folder: Path, name: Str, page_path: Text?, data: cli.File?) -> (List<Text>, Page) {
   variables = read_data(data)
-  wanted = path else {
+  wanted = page_path else {
     library = Library.load(name, source => read_template(folder, source))
-    return (library.names(), render(library, name, name, variables))
+    return (library.names(), render(library, name, variables))
   }
 
   site = Site.load(name, variables, source => read_template(folder, source))

@@ -9,25 +9,27 @@ import ./page { Input, Page, input, is_html_name }
 import ./template { Branch, Call, Fragments, Loop, Node }
 import ./value { Value, Variables, describe }
 
-// If a plan asked for the page, `page_name` is its path, and `trail` is what led to it.
+// A plan's request for a page: where the page goes, and the tags that led to it.
+pub data Planned { path: Str, trail: Trail }
+
+// A page goes by its path if a plan asked for it, and otherwise by its template's name.
 pub fn render(
   library: Library,
   template: Str,
-  page_name: Str,
   variables: Variables,
-  trail: Trail = none,
+  planned: Planned? = none,
 ) -> Page fails Problem {
   claim if succeeds {
-    result.inputs == meaning(library, template, variables, trail)
+    result.inputs == meaning(library, template, variables, planned?.trail)
   }
 
   claim if succeeds { result.is_tracked() and result.has_harmless_links() }
-  claim if succeeds and not is_html_name(page_name) {
+  claim if succeeds and not is_html_name(planned?.path else template) {
     every given in result.inputs { not given.is_value }
   }
 
-  var renderer = Renderer { library, page: Page.new(page_name) }
-  renderer.template(Scope { lineage: library.lineage(template), variables, trail })
+  var renderer = Renderer { library, page: Page.new(planned?.path else template) }
+  renderer.template(Scope { lineage: library.lineage(template), variables, trail: planned?.trail })
   renderer.page.check_end()
   take renderer.page
 }

@@ -4,7 +4,7 @@ import ./origin { Problem }
 import ./page { Page }
 import ./page_path { PagePath }
 import ./plan { Entry, Plan }
-import ./render { render }
+import ./render { Planned, render }
 import ./template { Template }
 import ./value { Variables }
 
@@ -22,8 +22,8 @@ pub fn Site.load(plan_name: Str, data: Variables, read: fn(Str) -> Text fails Un
 pub fn Site.sources(self) -> List<Text> { @library.names() + [@plan_name] }
 
 pub fn Site.page(self, entry: Entry) -> Page fails Problem {
-  trail = entry.origin.follow(:page(entry.template))
-  render(@library, entry.template, entry.path.text, entry.variables, trail) catch problem {
+  planned = Planned { path: entry.path.text, trail: entry.origin.follow(:page(entry.template)) }
+  render(@library, entry.template, entry.variables, planned) catch problem {
     fail problem.origin.problem("{problem.message} (in the page \"{entry.path.text}\")")
   }
 }

@@ -7,14 +7,14 @@ import ./value { Variables }
 
 // The first template is the page.
 pub fn page_of(templates: [(Str, Str)], data: Str) -> Page {
-  page_name = templates[0].0
-  library = Library.load(page_name, name => {
+  template = templates[0].0
+  library = Library.load(template, name => {
     found = templates.first_where(((known, _)) => known == name)
       else fail Unreadable { name, reason: "missing" }
     copy found.1
   })
 
-  render(library, page_name, page_name, Variables.parse(data))
+  render(library, template, Variables.parse(data))
 }
 
 // Returns the page's text, or the message if it's refused.

@@ -36,7 +36,7 @@ pub data Template {
   blocks: Map<Text, List<Node>> = Map(),  // the body of every block, however deeply it's nested
   slots: Set<Text> = Set(),
   calls: List<Call> = [],
-  pages: List<Reference> = [],  // the templates that a plan names
+  page_templates: List<Reference> = [],  // the templates that a plan names
 }
 
 pub fn Template.parse(name: Str, text: Str, dialect: Dialect = :template) -> Template
@@ -63,7 +63,7 @@ pub fn Template.parse(name: Str, text: Str, dialect: Dialect = :template) -> Tem
 }
 
 pub fn Template.references(self) -> List<Reference> {
-  var references = @calls.map(call => call.component) + @pages
+  var references = @calls.map(call => call.component) + @page_templates
   if @layout is some(layout) { references.push(layout) }
   references
 }
@@ -196,7 +196,7 @@ fn Parser.page(edit self, take template: Reference, take arguments: Arguments) -
     fail template.source.problem("a `page` can't be inside another")
   }
 
-  @template.pages.push(template)
+  @template.page_templates.push(template)
   @is_between_pages = false
   path = @body()
   @is_between_pages = true
