@@ -4,6 +4,7 @@ import html
 import ./escape { Place }
 import ./links { LinkValue, check_link, is_harmless }
 import ./refusal { Refusal }
+import ./whitespace { is_html_space, is_ignored_in_link }
 
 // The values that have gone into the open attribute, if that holds addresses.
 pub type AddressWatch {
@@ -128,10 +129,10 @@ fn Cursor.step(edit self, written: [u8]) {
     @at += size
   }
 
-  @stage = next_stage(@stage, if byte.is_space() { ' ' } else { byte.lower_ascii() })
+  @stage = next_stage(@stage, if is_html_space(byte) { ' ' } else { byte.lower_ascii() })
 
-  // A browser ignores tabs and line breaks in an address, where they don't end it.
-  is_ignored = @stage is :link and byte is '\t' | '\n' | '\r'
+  // In a list, a tab or a line break ends the address instead.
+  is_ignored = @stage is :link and is_ignored_in_link(Char(byte))
   if not is_ignored {
     @open_escape = open_escape_after(@open_escape, byte.lower_ascii())
   }
@@ -183,7 +184,7 @@ fn Cursor.check_value(self, place: Place, value: [u8]) fails Refusal {
 fn is_list(value: [u8]) -> Bool {
   value.starts_with(",")
     or value.ends_with(",")
-    or (value.has(',') and value.any(byte => byte.is_space()))
+    or (value.has(',') and value.any(byte => is_html_space(byte)))
 }
 
 // Where an address is in its attribute.

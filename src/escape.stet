@@ -1,5 +1,6 @@
 // How a value is written in each place that can hold one.
 import ./json_string { Hazards, escape_json, escaped_json, json_reads_back, string_contents }
+import ./whitespace { whitespace }
 
 pub type Place =
   | text
@@ -75,11 +76,9 @@ fn add_byte(edit out: List<u8>, place: Place, byte: u8) {
   }
 }
 
-const padding = ascii_set(" \t\n\r")
-
 // A pasted address often has whitespace at its ends, which a browser would ignore.
 pub fn without_padding(place: Place, value: [u8]) -> [u8] {
-  if place is :whole_link { value.trim_chars(padding) } else { value }
+  if place is :whole_link { value.trim_chars(whitespace) } else { value }
 }
 
 pub fn escape(place: Place, value: [u8]) -> List<u8> {

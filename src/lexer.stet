@@ -4,6 +4,7 @@ import ./expression {
   Expression, name_bytes, parse_expression, parse_name, parse_string, parse_variable_name,
 }
 import ./origin { Problem, Source }
+import ./whitespace { indentation, whitespace }
 
 pub data Token { source: Source, kind: Kind }
 
@@ -72,9 +73,6 @@ type Lexer {
   verbatim_start: Size? = none,
 }
 
-const spaces = ascii_set(" \t")
-pub const whitespace = ascii_set(" \t\r\n")
-
 fn Lexer.read_all(edit self) fails ParseError {
   while not @input.is_at_end() {
     text_start = @input.offset()
@@ -113,12 +111,12 @@ fn Lexer.read_markup(edit self, text_start: Size) {
 
   var text = @input.text[text_start..start]
   if hides_its_line(markup) and @is_alone_on_line(start) {
-    text = without_trailing(text, spaces)
+    text = text.trim_end_chars(indentation)
     _ = @input.eat_until('\n')
     _ = @input.eat("\n")
   }
 
-  if begins_with_dash(written[2..]) { text = without_trailing(text, whitespace) }
+  if begins_with_dash(written[2..]) { text = text.trim_end_chars(whitespace) }
   if written[..written.size - 2].ends_with("-") { @input.skip_while(whitespace) }
   @add_text(text_start, text_start + text.size)
 
@@ -134,17 +132,10 @@ fn Lexer.read_markup(edit self, text_start: Size) {
 
 // Whether the markup that began at `start`, and has just been read, has its line to itself.
 fn Lexer.is_alone_on_line(self, start: Size) -> Bool {
-  before = without_trailing(@input.text[..start], spaces)
-  after = @input.rest[@input.rest.skip(0, spaces)..]
+  before = @input.text[..start].trim_end_chars(indentation)
+  after = @input.rest.trim_start_chars(indentation)
   (before.is_empty() or before.ends_with("\n"))
     and after.bytes is [] | ['\n', ..] | ['\r', '\n', ..]
-}
-
-pub fn without_trailing(text: Str, set: AsciiSet) -> Str {
-  from text
-
-  last = text.bytes.find_last_where(byte => not set.has(byte)) else return ""
-  text[..last + 1]
 }
 
 // The dash needs whitespace after it, so that `{{-1}}` is a number.

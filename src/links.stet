@@ -3,6 +3,7 @@
 import html
 import ./escape { Place }
 import ./refusal { Refusal }
+import ./whitespace { is_ignored_around_link, is_ignored_in_link }
 
 const scheme_bytes = ascii_set_where(c => c is 'a'..='z' | 'A'..='Z' | '0'..='9' | '+' | '-' | '.')
 const slashes = ascii_set("/\\")  // A browser reads a backslash as a slash.
@@ -77,13 +78,8 @@ fn DecodedLink.new(written: [u8], values: [LinkValue]) -> DecodedLink {
 
   add_as_browser_reads(edit link.text, written[start..])
 
-  // A browser also ignores spaces and control characters after a link.
-  size = if link.text.bytes.find_last_where(byte => byte > ' ') is some(last) {
-    last + 1
-  } else {
-    0
-  }
-
+  last = link.text.bytes.find_last_where(byte => not is_ignored_around_link(Char(byte)))
+  size = if last is some(index) { index + 1 } else { 0 }
   link.text.truncate(size)
   for edit value in link.values {
     value.start = min(value.start, size)
@@ -188,7 +184,7 @@ fn as_browser_reads(written: [u8]) -> Text {
 // A browser ignores spaces and control characters before a link, and tabs and line breaks in it.
 fn add_as_browser_reads(edit link: Text, written: [u8]) {
   for char in html.unescape_attribute(written.utf8_lossy()).chars {
-    is_ignored = char is '\t' | '\n' | '\r' or (link.is_empty() and char <= ' ')
+    is_ignored = is_ignored_in_link(char) or (link.is_empty() and is_ignored_around_link(char))
     if not is_ignored { link.push_char(char) }
   }
 }

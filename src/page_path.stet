@@ -1,6 +1,6 @@
 // Where a page goes in the site, made from a plan's text and values.
 import json
-import ./lexer { whitespace, without_trailing }
+import ./whitespace { whitespace }
 
 const max_part_bytes = 255
 
@@ -40,7 +40,7 @@ pub fn PathDraft.new() -> PathDraft { PathDraft {} }
 
 // Adds the plan's own text.
 pub fn PathDraft.add_text(edit self, text: Str) {
-  @text.add(if @text.is_empty() { text[text.skip(0, whitespace)..] } else { text })
+  @text.add(if @text.is_empty() { text.trim_start_chars(whitespace) } else { text })
 }
 
 pub fn PathDraft.add_value(edit self, value: Str) fails BadPath {
@@ -66,6 +66,6 @@ fn bad_value(value: Str, fault: Str) -> BadPath {
 }
 
 pub fn PathDraft.finish(self) -> PagePath fails BadPath {
-  ending = without_trailing(@text[@values_end..], whitespace)
+  ending = @text[@values_end..].trim_end_chars(whitespace)
   PagePath.parse(@text[..@values_end + ending.size])
 }

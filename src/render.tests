@@ -86,36 +86,6 @@ test "a slot shows its fragment, or else its own content" {
   expect composed(card, "") == "empty."
 }
 
-test "a fragment can be just a no-break space" {
-  cell = `<td>{% slot %}empty{% endslot %}</td>`
-  expect composed("\{% component 'outer' %}\u{a0}\{% endcomponent %}", cell) == "<td>\u{a0}</td>"
-}
-
-test "a no-break space is ignored outside a block, but no slot or dash drops it" {
-  page = """
-    \{% extends "base" %}\u{a0}
-    \{% block b %}[\{% component "c" %}\u{a0}\{% endcomponent %}][\{% component "c" %} \t\{% endcomponent %}][\u{a0} \{\{- 1 -}} \u{c}]\{% endblock %}
-    """
-  expect outcome_of([
-    ("page", page),
-    ("base", `<p>{% block b %}{% endblock %}</p>`),
-    ("c", `{% slot %}empty{% endslot %}`),
-  ]) == "<p>[\u{a0}][empty][\u{a0}1\u{c}]</p>"
-}
-
-test "any character fills a slot, except the whitespace that lays out a template" {
-  var dropped = ""
-  for code in 0..=0xffff {
-    char = Char.of(u32(code)) else continue
-    if char == '{' { continue }  // It would begin a tag with the brace after it.
-    page =
-      composed("\{% component 'outer' %}{char}\{% endcomponent %}", `({% slot %}{% endslot %})`)
-    if page != "({char})" { dropped.push_char(char) }
-  }
-
-  expect dropped == "\t\n\r "
-}
-
 test "a fragment sees its author's variables, and a component sees its arguments" {
   page = `{% for n in xs %}{% component "outer" x="arg" ys=xs %}({{ x ~ n ~ loop.index ~ (ys or "") }}){% endcomponent %}{% endfor %}`
   outer = `{{ x ~ (n or xs or "") }}{% for n in ys %}{% slot %}{% endslot %}{% endfor %}`

@@ -1,7 +1,8 @@
 // A parsed template or plan: its tokens, nested into a tree.
 import ./expression { Expression }
-import ./lexer { Arguments, Dialect, Kind, Token, default_slot, tokenize, whitespace }
+import ./lexer { Arguments, Dialect, Kind, Token, default_slot, tokenize }
 import ./origin { Problem, Source }
+import ./whitespace { is_invisible, whitespace }
 
 pub data Node { source: Source, action: Action }
 
@@ -54,7 +55,7 @@ pub fn Template.parse(name: Str, text: Str, dialect: Dialect = :template) -> Tem
   }
 
   if layout is not none
-      and body.first_where(node => not node.is_blank() and node.action is not :block(_))
+      and body.first_where(node => not node.is_invisible() and node.action is not :block(_))
         is some(stray) {
     fail stray.source.problem("this is outside every block, so the layout has no place for it")
   }
@@ -68,9 +69,8 @@ pub fn Template.references(self) -> List<Reference> {
   references
 }
 
-fn Node.is_blank(self) -> Bool { @action is :text(text) and text.is_blank() }
+fn Node.is_invisible(self) -> Bool { @action is :text(text) and is_invisible(text) }
 
-// Other blank characters, such as a no-break space, are content that a page has to show.
 fn Node.is_whitespace(self) -> Bool {
   @action is :text(text) and text.bytes.all(byte => whitespace.has(byte))
 }
@@ -82,10 +82,10 @@ type Parser {
   is_between_pages: Bool,  // in a plan, and outside its paths
 }
 
-// Takes the `extends` tag, if only whitespace comes before it.
+// Takes the `extends` tag, if nothing visible comes before it.
 fn Parser.layout(edit self) -> Reference? {
   first = try @reversed_tokens.find_last_where(
-    token => not (token.kind is :text(text) and text.is_blank())
+    token => not (token.kind is :text(text) and is_invisible(text))
   )
   Token { source, kind: :extends_tag(name) } = @reversed_tokens[first] else return none
   layout = Reference { source, name }

@@ -4,6 +4,7 @@
 // the end of anything.
 import ./doubt { Doubts }
 import ./nesting { Nesting, Reading, is_code_element }
+import ./whitespace { is_html_space }
 
 pub table Quote | byte: u8 {
   double        | '"'
@@ -55,8 +56,7 @@ pub type Tokenizer {
 
 pub fn Tokenizer.new() -> Tokenizer { Tokenizer {} }
 
-fn is_space(byte: u8) -> Bool { byte is ' ' | '\t' | '\n' | '\r' | 0x0c }
-pub fn ends_name(byte: u8) -> Bool { is_space(byte) or byte is '/' | '>' }
+pub fn ends_name(byte: u8) -> Bool { is_html_space(byte) or byte is '/' | '>' }
 
 // Returns none if the byte leaves the mode as it is.
 pub inline fn Tokenizer.read_byte(edit self, byte: u8) -> Ended? {
@@ -204,14 +204,14 @@ fn Tokenizer.mode_in_tag(self, byte: u8) -> Mode {
     :attribute_name | :after_attribute_name => match byte {
       '=' => :before_value
       '/' => :before_attribute
-      else => if is_space(byte) { :after_attribute_name } else { :attribute_name }
+      else => if is_html_space(byte) { :after_attribute_name } else { :attribute_name }
     }
     :before_value => match byte {
       '"' => :quoted_value(:double)
       '\'' => :quoted_value(:single)
-      else => if is_space(byte) { :before_value } else { :unquoted_value }
+      else => if is_html_space(byte) { :before_value } else { :unquoted_value }
     }
-    else => if is_space(byte) { :before_attribute } else { :unquoted_value }
+    else => if is_html_space(byte) { :before_attribute } else { :unquoted_value }
   }
 }
 
