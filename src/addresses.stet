@@ -16,7 +16,12 @@ pub fn AddressWatch.new() -> AddressWatch { AddressWatch {} }
 
 // Returns how a value is escaped after what has been written, and the cursor for `add_value`.
 pub fn AddressWatch.place(self, syntax: Syntax, written: [u8]) -> (Place, Cursor) fails Refusal {
-  var cursor = @cursor else Cursor.new(syntax)
+  var cursor = if @cursor is some(latest) and latest.syntax == syntax {
+    latest
+  } else {
+    Cursor.new(syntax)
+  }
+
   cursor.read_to_end(written)
   (cursor.place(written, @values), cursor)
 }
@@ -116,6 +121,8 @@ pub type Cursor {
   stage: Stage,
   open_escape: OpenEscape = :nothing,
 }
+  // Nothing ends a lone link but its attribute's quote.
+  claim if @syntax is :link { @stage is :before_link | :link }
 
 fn Cursor.new(syntax: Syntax) -> Cursor { Cursor { syntax, stage: syntax.first_stage } }
 
@@ -268,6 +275,7 @@ fn Address.holds(self, value: LinkValue) -> Bool { @start <= value.start <= valu
 
 // Judges each address that holds a value.
 fn check_addresses(syntax: Syntax, written: [u8], values: [LinkValue]) fails Refusal {
+  proved require not values.is_empty()
   claim if succeeds { are_harmless(syntax, written, values) }
 
   found = addresses(syntax, written)
