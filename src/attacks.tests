@@ -3,7 +3,7 @@ import html
 import json
 import tasks
 import ./origin { Problem }
-import ./sites { outcome_of, page_of }
+import ./rendering { outcome_of, page_of }
 
 // The ways that a template may use a value, whether or not they're allowed.
 table Use       | text: Str {

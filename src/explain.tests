@@ -1,4 +1,4 @@
-import ./sites { page_of }
+import ./rendering { page_of }
 
 const layout = "<h1>é</h1>\n\{% block main %}\{% endblock %}"
 const link = "\{# A link. #}\n<a href=\"/\{\{ to }}\">\{% slot %}\{% endslot %}</a>\n"

@@ -4,7 +4,7 @@ import json
 import html/scan
 import ./origin { Problem }
 import ./scraps { Scrap, for_each_link }
-import ./sites { page_of }
+import ./rendering { page_of }
 
 const opening = `<script type="application/json">`
 

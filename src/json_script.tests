@@ -1,5 +1,5 @@
 import ./explain { explain }
-import ./sites { outcome_of, page_of }
+import ./rendering { outcome_of, page_of, shown }
 
 const base = """
   <title>\{\{ post.title }}</title>
@@ -71,11 +71,6 @@ test "a string can come from a component, and its value from a fragment" {
 }
 
 const opening = `<script type="application/json">`
-
-// Renders a template that has the value in place of each `$`.
-fn shown(template: Str, value: Str = "a") -> Text {
-  outcome_of([("page", template.replace("$", `{{ x }}`))], "\{\"x\": \"{value}\"}")
-}
 
 test "a value outside a string is refused, even a number" {
   before = each("", `{"a": "$", "b": "C:\\", "c": `, `"\u0"`, "'", `"a</script>` + opening)

@@ -1,5 +1,5 @@
 // The proofs begin with parsed templates. This tests the lines that the lexer gives them.
-import ./sites { outcome_of, page_of }
+import ./rendering { outcome_of, page_of }
 
 // Each `@` becomes the number of the line that it's on.
 table Scrap  | text: Str {

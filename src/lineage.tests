@@ -1,4 +1,4 @@
-import ./sites { outcome_of }
+import ./rendering { outcome_of }
 
 const base =
   `[{% block a %}base{% endblock %}|{% block b %}B{% block inner %}i{% endblock %}{% endblock %}]`

@@ -1,14 +1,9 @@
 import html
-import json
 import url
 import ./explain { explain }
 import ./origin { Problem }
 import ./scraps { Scrap, for_each_link, source_of }
-import ./sites { outcome_of, page_of }
-
-fn shown(template: Str, value: Str) -> Text {
-  outcome_of([("page", template)], json.object().put("x", value).finish())
-}
+import ./rendering { outcome_of, page_of, page_with, shown }
 
 // Each of these is a tag and an attribute that a browser follows or fetches.
 const links = """
@@ -29,14 +24,14 @@ fn one_of(names: Str) -> Text {
 
 test "every kind of link takes an address, and refuses a script" {
   link = one_of(links)
-  template = "<{link}=\"\{\{ x }}\">"
+  template = "<{link}=\"$\">"
   expect shown(template, "https://a.test/b c") == "<{link}=\"https://a.test/b%20c\">"
 
   scheme = each("javascript", "VBScript", "data")
   refused =
     "page:1: a value can't make, or be part of, a link that begins with {scheme.lower_ascii()}:"
   expect shown(template, "{scheme}:f()") == refused
-  expect shown("<{link}='{scheme}:f(\{\{ x }})'>", "1") == refused
+  expect shown("<{link}='{scheme}:f($)'>", "1") == refused
 }
 
 test "an attribute's tag and name say whether it's a link" {
@@ -47,7 +42,7 @@ test "an attribute's tag and name say whether it's a link" {
     <svg><title>$</title><use xlink:href="#$"/></svg>
     <noscript><img src="/pixel?id=$"></noscript>
     """
-  expect shown(template.replace("$", `{{ x }}`), "a/b & c") == """
+  expect shown(template, "a/b & c") == """
     <video poster="a/b%20&amp;%20c" title="a/b &amp; c" data-src="a/b &amp; c"></video>
     <script src="/app.js?v=a%2Fb%20%26%20c"></script>
     <p data="a/b &amp; c" content="0;url=a/b &amp; c" http-equiv="refresh"></p>
@@ -58,8 +53,7 @@ test "an attribute's tag and name say whether it's a link" {
 
 test "data may be the whole address of a <link> or an <iframe>" {
   template = each(`<link rel=stylesheet href="$">`, `<iframe src="$"></iframe>`)
-  expect shown(template.replace("$", `{{ x }}`), "https://b.test/a")
-    == template.replace("$", "https://b.test/a")
+  expect shown(template, "https://b.test/a") == template.replace("$", "https://b.test/a")
 }
 
 test "data can't choose which code is loaded, but can go in its query" {
@@ -67,16 +61,16 @@ test "data can't choose which code is loaded, but can go in its query" {
   tag = link.cut(' ').0
   end = if tag == "script" { "</script>" } else { "" }
   start = each("", "/js/", "https://", "https://a.test")
-  expect shown("<{link}=\"{start}\{\{ x }}\">{end}", "a")
+  expect shown("<{link}=\"{start}$\">{end}", "a")
     == "page:1: a value can't choose the address in <{tag}>, so it has to follow a `?`"
-  expect shown("<{link}=\"/a?v=\{\{ x }}\">{end}", "/") == "<{link}=\"/a?v=%2F\">{end}"
-  expect shown("<{link}=\"data:,a?\{\{ x }}\">{end}", "a")
+  expect shown("<{link}=\"/a?v=$\">{end}", "/") == "<{link}=\"/a?v=%2F\">{end}"
+  expect shown("<{link}=\"data:,a?$\">{end}", "a")
     == "page:1: a value can't make, or be part of, a link that begins with data:"
 }
 
 test "one script's query doesn't count for the next" {
   template = "<script src=\"/app.js?v=$\"></script>\n<script src=\"/js/$\"></script>"
-  expect shown(template.replace("$", `{{ x }}`), "menu.js")
+  expect shown(template, "menu.js")
     == "page:2: a value can't choose the address in <script>, so it has to follow a `?`"
 }
 
@@ -85,28 +79,28 @@ test "data can't go in an attribute that is code, or that sets another" {
     "a onclick,svg onload,p style,iframe srcdoc,set attributename,set to\n"
       + "animate from,animate to,animate by,animate values"
   )
-  expect shown("<{place}=\"\{\{ x }}\">", "a")
+  expect shown("<{place}=\"$\">", "a")
     == "page:1: a value can't go in the {place.cut(' ').1 else ""} attribute, which holds code"
 }
 
 test "data can't run as a framework's code" {
-  expect shown(`<div x-data="{n: '{{ x }}'}"></div>`, "'+alert(1)+'")
+  expect shown(`<div x-data="{n: '$'}"></div>`, "'+alert(1)+'")
     == "page:1: a value can't go in the x-data attribute, which holds code"
 }
 
 test "an attribute is a framework's just when its name begins as one does" {
   name = one_of("x-init,X-On:click,v-if,V-,hx-on,hx-on::load,DATA-HX-ON-click,@click.once,:href,:")
-  expect shown("<p {name}='\{\{ x }}'>", each("", "a"))
+  expect shown("<p {name}='$'>", each("", "a"))
     == "page:1: a value can't go in the {name.lower_ascii()} attribute, which holds code"
 
   other = one_of("x,value,data-x-name,data-v-id,hx-get,data-hx-get,xml:lang,a@b,ng-click")
-  expect shown("<p {name}='f()' {other}='\{\{ x }}'>", "'") == "<p {name}='f()' {other}='&#39;'>"
+  expect shown("<p {name}='f()' {other}='$'>", "'") == "<p {name}='f()' {other}='&#39;'>"
 }
 
 test "data can't go in an element where escapes don't work" {
   name = one_of("script,style,iframe,noembed,noframes,plaintext,xmp")
   opening = each("", "<svg>", "<math><mi>", "<select>")
-  expect shown("{opening}<{name}>\{\{ x }}</{name}>", "a")
+  expect shown("{opening}<{name}>$</{name}>", "a")
     == "page:1: a value can't go inside <{name}>, where HTML's escapes don't work"
 }
 
@@ -274,9 +268,9 @@ const longer_host = "a value can't lengthen a link's host or port, so write the 
 
 test "a path can't lengthen a host" {
   template = each(
-    `<a href="https://a.test{{ x }}">`,
-    `<a href="{{ 'https://a.test' }}{{ x }}">`,
-    `<a href="https://a.test:80{{ x }}.html">`,
+    `<a href="https://a.test$">`,
+    `<a href="{{ 'https://a.test' }}$">`,
+    `<a href="https://a.test:80$.html">`,
   )
   expect shown(template, each(".b.test", "/about")) == "page:1: {longer_host}"
 }
@@ -284,8 +278,8 @@ test "a path can't lengthen a host" {
 test "data can fill in a host that the template leaves open" {
   link = each("cdn$.a.test/", "a.$/", "$/v$", "a.test:$/", "ann$@localhost/", "[::1$.0.0.1]/")
   template = "<a href='https://{link}'>"
-  expect shown(template.replace("$", `{{ x }}`), "2") == template.replace("$", "2")
-  expect shown(`<a href="https://a.test{{ x }}">`, "") == `<a href="https://a.test">`
+  expect shown(template, "2") == template.replace("$", "2")
+  expect shown(`<a href="https://a.test$">`, "") == `<a href="https://a.test">`
 }
 
 type Section = host | port | other
@@ -329,21 +323,19 @@ test "a link is refused just when a value would lengthen its host" {
 
 test "a host is found after each scheme as a browser may find it" {
   with_host = each("https:a", "http:/a", "wss://a", "app://a", "file://a", " //a")
-  expect shown("<a href='{with_host}\{\{ x }}#.'>", "b") == "page:1: {longer_host}"
+  expect shown("<a href='{with_host}$#.'>", "b") == "page:1: {longer_host}"
 
   without = each("a", "tel:1", "app:a", "app:/a", "app:///a", "file:///a", "//a#a", "//a\\a")
-  expect shown("<a href='{without}\{\{ x }}'>", "b") == "<a href='{without}b'>"
+  expect shown("<a href='{without}$'>", "b") == "<a href='{without}b'>"
 }
 
 test "a value can't lengthen the host of any address in a ping" {
   before = each("", "/log ", "https://b.test\n", "/a /b&#32;")
   after = each("", " log.php", "\n/log")
-  expect shown("<a ping='{before}https://a.test\{\{ x }}{after}'>", ".b.test")
-    .ends_with(longer_host)
+  expect shown("<a ping='{before}https://a.test${after}'>", ".b.test").ends_with(longer_host)
 
   template = "<a ping='{before}//cdn$.a.test/$ \{\{ \"\" }}{after}'>"
-  expect shown(template.replace("$", `{{ x }}`), "2")
-    == template.replace("$", "2").replace(`{{ "" }}`, "")
+  expect shown(template, "2") == template.replace("$", "2").replace(`{{ "" }}`, "")
 }
 
 // What a server reads from a link. It keeps a `%` that begins no escape.
@@ -394,11 +386,7 @@ test "every kind of link refuses a value just where a server could misread it" {
 
 // The page's text and where each piece of it came from, or the message.
 fn explained(template: Str, value: Str) -> Text {
-  data = json.object().put("x", value).finish()
-  page = page_of([("page", template.replace("$", `{{ x }}`))], data) catch Problem(problem) {
-    return problem.text()
-  }
-
+  page = page_with(template, value) catch Problem(problem) { return problem.text() }
   explain(page, :everything)
 }
 
@@ -420,10 +408,10 @@ test "only the first value of an address begins it, even if that is blank" {
 }
 
 test "a space that is a character reference begins a lone link, but no other address" {
-  expect shown(`<a href="&#32;{{ x }}">`, "/a") == `<a href="&#32;%2Fa">`
+  expect shown(`<a href="&#32;$">`, "/a") == `<a href="&#32;%2Fa">`
 
   opening = each(`<a ping="`, `<img srcset="`, `<meta http-equiv=refresh content="0;url=`)
-  expect shown(opening + `&#32;{{ x }}">`, "/a") == opening + `&#32;/a">`
+  expect shown(opening + `&#32;$">`, "/a") == opening + `&#32;/a">`
 }
 
 test "whitespace around a value that begins a link changes nothing" {
@@ -454,8 +442,7 @@ test "whitespace around a value that begins a link changes nothing" {
 test "no other character is dropped, nor whitespace anywhere else" {
   blank = each("\u{c}", "\u{b}", "\u{0}", "\u{a0}")
   encoded = blank.percent_encode()
-  expect shown(`<a href="{{ x }}">`, "{blank} a {blank}")
-    == "<a href=\"{encoded}%20a%20{encoded}\">"
-  expect shown(`<a href="{{ "" }}{{ x }}/{{ x }}" title="{{ x }}">{{ x }}`, " a\t")
+  expect shown(`<a href="$">`, "{blank} a {blank}") == "<a href=\"{encoded}%20a%20{encoded}\">"
+  expect shown(`<a href="{{ "" }}$/$" title="$">$`, " a\t")
     == "<a href=\"%20a%09/%20a%09\" title=\" a\t\"> a\t"
 }

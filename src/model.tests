@@ -3,7 +3,7 @@
 // The model shares no code with the renderer, and works the other way around. It builds each block
 // from the last layout down, and renders a fragment where it's written, before the component.
 import random { Rng }
-import ./sites { page_of }
+import ./rendering { page_of }
 
 // A site has three families of three templates. Each template extends the one before it in its
 // family, and can use the last template of an earlier family as a component.

@@ -1,4 +1,4 @@
-import ./sites { outcome_of }
+import ./rendering { shown }
 
 // Reads tags such as `svg /svg path/`, and says how a <title> after them is read.
 fn reading_after(tags: Str) -> Reading {
@@ -53,58 +53,52 @@ test "very deep SVG isn't followed" {
   expect reading_after("svg " + "g ".repeat(511)) == :unknown
 }
 
-fn shown(template: Str, value: Str = "<") -> Text {
-  outcome_of([("page", template)], "\{\"p\": \"{value}\"}")
-}
-
 test "HTML inside SVG or MathML doesn't let data open a tag or add a handler" {
   opening = each("<svg><foreignObject>", "<svg><desc><b>", "<math><mtext>", "<svg></svg>")
-  expect shown(opening + `<textarea><a title="</textarea><{{ p }}">`, "img src=x onerror=alert(1) ")
+  expect shown(opening + `<textarea><a title="</textarea><$">`, "img src=x onerror=alert(1) ")
     == "page:1: a value can't follow `<`, or name a tag or an attribute"
-  expect shown(`<svg><p><title><a title="</title><img src=x {{ p }}">`, "onerror=alert(1) ")
+  expect shown(`<svg><p><title><a title="</title><img src=x $">`, "onerror=alert(1) ")
     == "page:1: a value can't follow `<`, or name a tag or an attribute"
 }
 
 test "SVG's scripts and styles end where a browser ends them" {
-  expect shown(`<svg><script><!--</script>-->{{ p }}</script>`)
+  expect shown(`<svg><script><!--</script>-->$</script>`, "<")
     == "page:1: a value can't go inside <script>, where HTML's escapes don't work"
-  expect shown(`<svg><style></x></style></svg>{{ p }}`)
+  expect shown(`<svg><style></x></style></svg>$`, "<")
     == "page:1: a value can't go inside <style>, where HTML's escapes don't work"
-  expect shown(`<svg><style><img src='</style><p title="{{ p }}">'>`)
+  expect shown(`<svg><style><img src='</style><p title="$">'>`, "<")
     == "page:1: a value can't go inside <style>, where HTML's escapes don't work"
 }
 
 test "no value follows markup that may be either text or tags" {
   lost = "<div><svg></div>"
   refused = "which a browser may read as either text or tags"
-  expect shown(lost + `<title><img alt="</title>{{ p }}">`)
+  expect shown(lost + `<title><img alt="</title>$">`, "<")
     == "page:1: a value can't follow the markup in <title>, {refused}"
-  expect shown(lost + `<textarea><script>{{ p }}</script></textarea>`)
+  expect shown(lost + `<textarea><script>$</script></textarea>`, "<")
     == "page:1: a value can't follow the markup in <textarea>, {refused}"
-  expect shown(lost + `<![CDATA[><img alt="]]>{{ p }}">`)
+  expect shown(lost + `<![CDATA[><img alt="]]>$">`, "<")
     == "page:1: a value can't follow the markup in <![CDATA[, {refused}"
 }
 
 test "an element that a browser may ignore doesn't hide what is inside it" {
   opening = each("<select>", "<frameset>", "<template><col>")
-  expect shown(opening + `<title></template><script>{{ p }}</script></title>`)
+  expect shown(opening + `<title></template><script>$</script></title>`, "<")
     == "page:1: a value can't follow the markup in <title>, which a browser may read as either text or tags"
 }
 
 test "an ordinary <select> can hold values, and so can what follows it" {
-  template =
-    `<select><script>a<b</script><option value="{{ p }}">{{ p }}</select><title><b>{{ p }}</title>`
-  expect shown(template) == template.replace(`{{ p }}`, "&lt;")
+  template = `<select><script>a<b</script><option value="$">$</select><title><b>$</title>`
+  expect shown(template, "<") == template.replace("$", "&lt;")
 }
 
 test "ordinary SVG and MathML can hold values, and so can what follows them" {
   script = `<script>if (a<b) c = "<p>"</script>`
   template = each(
-    `<svg><title>{{ p }}</title><style><![CDATA[a>b{}]]></style><path d="{{ p }}"/></svg>` + script,
-    `<svg><script href="/a.js"/><foreignObject><p><a>{{ p }}</a></p></foreignObject></svg>`
-      + script,
-    `<math><mi>{{ p }}</mi><annotation-xml encoding="a"></annotation-xml></math>` + script,
-    `<div><svg></div><title>{{ p }} < 1</title><script>f(a < b)</script><![CDATA[a]]>`,
-  ) + `{{ p }}`
-  expect shown(template) == template.replace(`{{ p }}`, "&lt;")
+    `<svg><title>$</title><style><![CDATA[a>b{}]]></style><path d="$"/></svg>` + script,
+    `<svg><script href="/a.js"/><foreignObject><p><a>$</a></p></foreignObject></svg>` + script,
+    `<math><mi>$</mi><annotation-xml encoding="a"></annotation-xml></math>` + script,
+    `<div><svg></div><title>$ < 1</title><script>f(a < b)</script><![CDATA[a]]>`,
+  ) + "$"
+  expect shown(template, "<") == template.replace("$", "&lt;")
 }

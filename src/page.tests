@@ -1,5 +1,5 @@
 import ./origin { Source }
-import ./sites { outcome_of }
+import ./rendering { outcome_of }
 
 fn on_line(line: Int) -> Origin { Origin { source: Source { template: Frozen.of("a"), line } } }
 

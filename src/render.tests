@@ -1,14 +1,11 @@
-import ./sites { outcome_of }
-
-fn shown(template: Str) -> Text {
-  outcome_of([("page", template)], `{"x": "a/b & <c>", "url": "/a b?c&d", "js": "javascript:f()"}`)
-}
+import ./rendering { outcome_of, shown }
 
 test "a value is escaped for where it lands" {
-  expect shown(`<a href="{{ url }}" title='{{x}}'>{{ x }}</a><img src="/i/{{ x }}">`)
+  template = `<a href="{{ url }}" title='{{x}}'>{{ x }}</a><img src="/i/{{ x }}">`
+  expect outcome_of([("page", template)], `{"x": "a/b & <c>", "url": "/a b?c&d"}`)
     == `<a href="/a%20b?c&amp;d" title='a/b &amp; &lt;c&gt;'>a/b &amp; &lt;c&gt;</a><img src="/i/a%2Fb%20%26%20%3Cc%3E">`
-  expect shown(`{{ "<" ~ x }}`) == "&lt;a/b &amp; &lt;c&gt;"
-  expect shown(`<a href="{{ js }}">`)
+  expect shown(`{{ "<" ~ x }}`, "a/b & <c>") == "&lt;a/b &amp; &lt;c&gt;"
+  expect shown(`<a href="$">`, "javascript:f()")
     == "page:1: a value can't make, or be part of, a link that begins with javascript:"
 }
 

@@ -1,7 +1,7 @@
 // Helpers that put attributes together from scraps of markup and data.
 import html
 import ./origin { Problem }
-import ./sites { page_of }
+import ./rendering { page_of }
 
 // A run of a link, and whether it comes from the data.
 pub type Scrap = (Str, Bool)

@@ -1,37 +1,28 @@
 // Each address in a srcset is a link of its own.
-import json
 import ./scraps { Scrap, attribute_from, for_each_link, pattern_of, source_of }
-import ./sites { outcome_of }
-
-fn shown(template: Str, value: Str) -> Text {
-  outcome_of([("page", template)], json.object().put("x", value).finish())
-}
-
-// Renders the srcset with the value in place of each `$`, and returns it or the message.
-fn srcset_from(pattern: Str, value: Str) -> Text {
-  outcome = shown("<img srcset='{pattern.replace("$", `{{ x }}`)}'>", value)
-  copy outcome.trim_prefix("<img srcset='").trim_suffix("'>").trim_prefix("page:1: ")
-}
+import ./rendering { attribute_shown, outcome_of, shown }
 
 const list = "a value can't be a list of pictures, or have a comma at either end, so use a loop"
 const empty = "a value can't leave a picture's address empty, or with a comma at either end"
 const bad_size = "a value in a picture's size can have only digits and dots"
 const script = "a value can't make, or be part of, a link that begins with javascript:"
 
-test srcset_from {
-  "/img/$ 2x", "my cat.png"                     => "/img/my%20cat.png 2x"
-  "/img/$ 2x", "a.png 1x, https://b.test/x.png" => "/img/a.png%201x%2C%20https%3A%2F%2Fb.test%2Fx.png 2x"
-  "a.png 1x, $ 2x", "https://a.test/w_9,h_9/a"  => "a.png 1x, https://a.test/w_9,h_9/a 2x"
-  "$ 1x,$ 2x", "/my cat.png"                    => "/my%20cat.png 1x,/my%20cat.png 2x"
-  "data:image/gif;base64,AA 1x, $ 2x", "/a"     => "data:image/gif;base64,AA 1x, /a 2x"
-  "a.png $x", "1.5"                             => "a.png 1.5x"
-  "a.png $", "2x"                               => bad_size
-  "$", "a.png 1x, b.png 2x"                     => list
-  "$ 2x", "a.png,"                              => list
-  "$ 2x", ",a.png"                              => list
-  "$ 2x", ""                                    => empty
-  "/w_9,$ 2x", ""                               => empty
-  "a.png 1x, $ 2x", "JavaScript:f()"            => script
+const img = "<img srcset='"
+
+test attribute_shown {
+  img, "/img/$ 2x", "my cat.png"                     => "/img/my%20cat.png 2x"
+  img, "/img/$ 2x", "a.png 1x, https://b.test/x.png" => "/img/a.png%201x%2C%20https%3A%2F%2Fb.test%2Fx.png 2x"
+  img, "a.png 1x, $ 2x", "https://a.test/w_9,h_9/a"  => "a.png 1x, https://a.test/w_9,h_9/a 2x"
+  img, "$ 1x,$ 2x", "/my cat.png"                    => "/my%20cat.png 1x,/my%20cat.png 2x"
+  img, "data:image/gif;base64,AA 1x, $ 2x", "/a"     => "data:image/gif;base64,AA 1x, /a 2x"
+  img, "a.png $x", "1.5"                             => "a.png 1.5x"
+  img, "a.png $", "2x"                               => bad_size
+  img, "$", "a.png 1x, b.png 2x"                     => list
+  img, "$ 2x", "a.png,"                              => list
+  img, "$ 2x", ",a.png"                              => list
+  img, "$ 2x", ""                                    => empty
+  img, "/w_9,$ 2x", ""                               => empty
+  img, "a.png 1x, $ 2x", "JavaScript:f()"            => script
 }
 
 test "a loop makes a list of pictures" {
@@ -43,7 +34,7 @@ test "a loop makes a list of pictures" {
 }
 
 test "a list is refused at the value's own line" {
-  expect shown("<img\nsrcset='\{\{ x }}\n'>", "a,\tb") == "page:2: {list}"
+  expect shown("<img\nsrcset='$\n'>", "a,\tb") == "page:2: {list}"
 }
 
 data Picture { address: Text, size: Text }

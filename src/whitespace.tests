@@ -1,5 +1,5 @@
 // Which characters count as whitespace in each place.
-import ./sites { outcome_of }
+import ./rendering { outcome_of }
 
 const candidates = "\u{1}\t\n\u{b}\u{c}\r \u{a0}\u{200b}a"
 
