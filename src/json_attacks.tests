@@ -3,7 +3,7 @@
 import json
 import html/scan
 import ./origin { Problem }
-import ./scraps { Scrap, for_each_link }
+import ./scraps { Scrap, for_each_sequence, scraps_of }
 import ./rendering { page_of }
 
 const opening = `<script type="application/json">`
@@ -51,10 +51,6 @@ fn check(scraps: [Scrap]) -> Bool {
   true
 }
 
-fn scraps_of(markup: [Str], values: [Str]) -> List<Scrap> {
-  markup.map(text => (text, false)) + values.map(text => (text, true))
-}
-
 test "no data moves the script's end, and a JSON reader finds each value" {
   set_time_limit(120s)
   start = each("", "<!-- ", "<!--<script> ")
@@ -63,7 +59,7 @@ test "no data moves the script's end, and a JSON reader finds each value" {
     ["", "<", "/", "ScRiPt", ">", " ", "!-", "-", "</script", "<script>"],
   )
   var read_count = 0
-  for_each_link([(start, false)], scraps, 4, string => {
+  for_each_sequence([(start, false)], scraps, 4, string => {
     if check(string) { read_count += 1 }
   })
 
@@ -73,7 +69,7 @@ test "no data moves the script's end, and a JSON reader finds each value" {
 test "no data ends a string, or joins one of the template's escapes" {
   scraps = scraps_of([`\`, `\"`, "u00", "e9", "n", "&"], ["", `"`, `\`, "n", "41", "\n\u{1b}", "é"])
   var read_count = 0
-  for_each_link([], scraps, 4, string => {
+  for_each_sequence([], scraps, 4, string => {
     if check(string) { read_count += 1 }
   })
 

@@ -59,12 +59,12 @@ const poisons = [
   "<script>",
 ]
 
-// Tries to write the next value after each scrap of markup, and goes on if that's refused.
-fn page_with_values(scraps: [Str], values: [Str]) -> Page {
+// Tries to write the next value after each run of markup, and goes on if that's refused.
+fn page_with_values(runs: [Str], values: [Str]) -> Page {
   origin = Origin { source: Source { template: Frozen.of("page"), line: 1 } }
   var page = Page.new("a.html")
-  for index, scrap in scraps {
-    page.add_markup(scrap, origin)
+  for index, run in runs {
+    page.add_markup(run, origin)
     page.add_value(values[index], origin) catch _ {}
   }
 
@@ -105,16 +105,16 @@ fn misplaced(page: Page) -> Text? {
 test "every browser finds each value in the place that it was escaped for" (seed: u64) {
   var rng = random.new(seed), value_count = 0
   for _ in 0..200 {
-    var scraps = List<Str>()
+    var runs = List<Str>()
     for _ in 0..1 + rng.below(2) {
-      for _ in 0..rng.below(7) { scraps.push(settings[rng.below(settings.size)]) }
+      for _ in 0..rng.below(7) { runs.push(settings[rng.below(settings.size)]) }
       (start, end) = containers[rng.below(containers.size)]
       (trap_start, trap_end) = traps[rng.below(traps.size)]
-      scraps.extend([start, trap_start, end, trap_end])
+      runs.extend([start, trap_start, end, trap_end])
     }
 
-    values = scraps.map(_ => if rng.below(2) == 0 { "" } else { poisons[rng.below(poisons.size)] })
-    page = page_with_values(scraps, values)
+    values = runs.map(_ => if rng.below(2) == 0 { "" } else { poisons[rng.below(poisons.size)] })
+    page = page_with_values(runs, values)
     expect misplaced(page) == none
     value_count += page.pieces.count(piece => piece.content is :value(_))
   }
@@ -127,8 +127,8 @@ test "the same holds after any three settings" {
   for first in settings {
     for second in settings {
       for third in settings {
-        scraps = [first, second, third, "<title>", `<a title="`, "</title>"]
-        expect misplaced(page_with_values(scraps, ["", "", "a", "a", "a", "a"])) == none
+        runs = [first, second, third, "<title>", `<a title="`, "</title>"]
+        expect misplaced(page_with_values(runs, ["", "", "a", "a", "a", "a"])) == none
       }
     }
   }

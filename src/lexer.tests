@@ -2,26 +2,26 @@
 import ./rendering { outcome_of, page_of }
 
 // Each `@` becomes the number of the line that it's on.
-table Scrap  | text: Str {
-  word       | "w@"
-  space      | " \t"
-  line_feed  | "\n"
-  windows    | "\r\n"
-  value      | `{{ @ }}`
-  trimmed    | `{{- @ -}}`
-  long_value | "\{\{ @\n}}"
-  comment    | "\{# a\nb #}"
-  trimming   | "\{#- a -#}"
-  condition  | "\{% if true %}\nw@\n  \{% endif -%}"
-  verbatim   | "\{% verbatim %}\n\{\{w@\n\{% endverbatim %}"
+table TemplateBit | text: Str {
+  word            | "w@"
+  space           | " \t"
+  line_feed       | "\n"
+  windows         | "\r\n"
+  value           | `{{ @ }}`
+  trimmed         | `{{- @ -}}`
+  long_value      | "\{\{ @\n}}"
+  comment         | "\{# a\nb #}"
+  trimming        | "\{#- a -#}"
+  condition       | "\{% if true %}\nw@\n  \{% endif -%}"
+  verbatim        | "\{% verbatim %}\n\{\{w@\n\{% endverbatim %}"
 }
 
 test "each piece is on the line that it names, whatever whitespace is dropped" (
-  scraps: List<Scrap>,
+  bits: List<TemplateBit>,
   has_mark: Bool,
 ) {
   var template = if has_mark { "\u{feff}" } else { "" }, line = 1, numbers = List<Int>()
-  for char in scraps.map(scrap => scrap.text).join("").chars {
+  for char in bits.map(bit => bit.text).join("").chars {
     if char == '\n' { line += 1 }
     if char == '@' {
       template.add("{line}")

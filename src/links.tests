@@ -2,8 +2,8 @@ import html
 import url
 import ./explain { explain }
 import ./origin { Problem }
-import ./scraps { Scrap, for_each_link, source_of }
-import ./rendering { outcome_of, page_of, page_with, shown }
+import ./scraps { Scrap, attribute_from, for_each_sequence, scraps_of, source_of }
+import ./rendering { outcome_of, page_with, shown }
 
 // Each of these is a tag and an attribute that a browser follows or fetches.
 const links = """
@@ -119,48 +119,18 @@ test as_browser_reads {
   "a&colon;&amp;colon;"  => "a:&colon;"
 }
 
-table Part | text: Str {
-  java     | "jAva"
-  vb       | "vb"
-  script   | "scriPt"
-  data     | "data"
-  colon    | ":"
-  coded    | "&#x3a;"
-  space    | " "
-  tab      | "\t"
-  nothing  | ""
-}
-
 // Whether some part of the link is data, and a browser would run the link.
-fn runs_data(parts: [(Part, Bool)]) -> Bool {
-  written =
-    parts.map(((part, is_data)) => if is_data { "\{\{ '{part.text}' }}" } else { copy part.text })
-  page = page_of([("page", "<a href=\"{written.join("")}\">")], `{}`) catch Problem(_) {
-    return false
-  }
-
-  tokens = html.tokens(page.bytes.utf8_lossy())
-  [:start(tag)] = tokens else panic("the page is one tag")
-  link = (tag.get("href") else "").replace("\t", "").trim().lower_ascii()
-  parts.any(((_, is_data)) => is_data)
-    and ["javascript:", "vbscript:", "data:"].any(scheme => link.starts_with(scheme))
+fn runs_data(link: [Scrap]) -> Bool {
+  href = attribute_from("<a href", source_of(link)) else return false
+  followed = href.replace("\t", "").trim().lower_ascii()
+  link.any(((_, is_data)) => is_data)
+    and ["javascript:", "vbscript:", "data:"].any(scheme => followed.starts_with(scheme))
 }
 
 test "no link of four parts, each from the data or the template, runs any data" {
   set_time_limit(120s)
-  choices = Part.all.flat_map(part => [(part, true), (part, false)])
-  for a in choices {
-    for b in choices {
-      for c in choices {
-        for d in choices { expect not runs_data([a, b, c, d]) }
-      }
-    }
-  }
-}
-
-fn template_of(link: [Scrap]) -> Text {
-  parts = link.map(((text, is_data)) => if is_data { "\{\{ '{text}' }}" } else { copy text })
-  "<a href=\"{parts.join("")}\">"
+  parts = ["jAva", "vb", "scriPt", "data", ":", "&#x3a;", " ", "\t", ""]
+  for_each_sequence([], scraps_of(parts, parts), 4, link => { expect not runs_data(link) })
 }
 
 // Returns the first few links that are rendered though they're harmful, or refused though they
@@ -172,8 +142,9 @@ fn misjudged(
   is_harmful: fn([Scrap]) -> Bool,
 ) -> List<Text> {
   var templates = List<Text>()
-  for_each_link(start, scraps, 4, link => {
-    outcome = shown(template_of(link), "")
+  for_each_sequence(start, scraps, 4, link => {
+    template = "<a href=\"{source_of(link)}\">"
+    outcome = shown(template)
     is_right = if may_be_misread(link) {
       outcome.contains("`%25`")
     } else if is_harmful(link) {
@@ -182,7 +153,7 @@ fn misjudged(
       outcome.starts_with("<a")
     }
 
-    if not is_right and templates.size < 5 { templates.push(template_of(link)) }
+    if not is_right and templates.size < 5 { templates.push(template) }
   })
 
   templates
@@ -207,10 +178,11 @@ fn move_count(link: [Scrap]) -> Int {
 test "a link is refused just when a value in its path would move it to another folder" {
   set_time_limit(120s)
   start: Scrap = each(("/a", false), ("../", false), ("..", true), ("/it/", true))
-  markup =
-    ["/", "\\", "&#47;", ".", "%", "%2E", "a", "\n", " ", "?", "#"].map(text => (text, false))
-  values = ["", ".", "..", "2e"].map(text => (text, true))
-  expect misjudged([start], markup + values, "another folder", link => {
+  choices = scraps_of(
+    ["/", "\\", "&#47;", ".", "%", "%2E", "a", "\n", " ", "?", "#"],
+    ["", ".", "..", "2e"],
+  )
+  expect misjudged([start], choices, "another folder", link => {
     move_count(link) != move_count(with_plain_values(link))
   }) == []
 }
@@ -259,7 +231,7 @@ test "a link is refused just when a value would make its path into a host" {
     ("my-app+2.x:", false),
   )
   start = scheme + each("", "/", "//", "/a/", "//a.test/")
-  scraps = ["/", "\\", "&#47;", "\n"].map(text => (text, false)) + [("", true)]
+  scraps = scraps_of(["/", "\\", "&#47;", "\n"], [""])
   expect misjudged([(start, is_data)], scraps, "another site", link => makes_path_a_host(link))
     == []
 }
@@ -316,9 +288,8 @@ test "a link is refused just when a value would lengthen its host" {
     ("/a", false),
     ("mailto:a@b", false),
   )
-  markup = ["1", "é", ".", "&period;", "-", ":", "@", "/a", "?", "\n"].map(text => (text, false))
-  values = ["", "b", ".b"].map(text => (text, true))
-  expect misjudged([start], markup + values, longer_host, link => lengthens_host(link)) == []
+  choices = scraps_of(["1", "é", ".", "&period;", "-", ":", "@", "/a", "?", "\n"], ["", "b", ".b"])
+  expect misjudged([start], choices, longer_host, link => lengthens_host(link)) == []
 }
 
 test "a host is found after each scheme as a browser may find it" {
@@ -369,11 +340,10 @@ test "every kind of link refuses a value just where a server could misread it" {
   )
   starts: List<Scrap> = [("/?q=", false), ("/?q=%", true), ("/?q=%2", true)]
   start = starts[each(0..if opening.starts_with("<embed") { 1 } else { 3 })]
-  markup = ["%", "&percnt;", "2", "F", "&#97;", "g", gap].map(text => (text, false))
-  values = ["", "cafe"].map(text => (text, true))
-  for_each_link([start], markup + values, 4, link => {
+  choices = scraps_of(["%", "&percnt;", "2", "F", "&#97;", "g", gap], ["", "cafe"])
+  for_each_sequence([start], choices, 4, link => {
     template = "{opening}{source_of(link)}\">"
-    outcome = shown(template, "")
+    outcome = shown(template)
     is_right = if may_be_misread(link) {
       outcome.contains("`%25`")
     } else {

@@ -1,5 +1,5 @@
 // Each address in a ping is a link of its own.
-import ./scraps { Scrap, attribute_from, for_each_link, pattern_of, source_of }
+import ./scraps { Scrap, attribute_from, for_each_sequence, pattern_of, scraps_of, source_of }
 import ./rendering { attribute_shown }
 
 const folder = "a value in a link's path can't make a . or .., which would name another folder"
@@ -28,9 +28,11 @@ fn intended_ping(scraps: [Scrap]) -> Text? {
 test "each address in a ping is escaped and refused as it would be alone" {
   set_time_limit(120s)
   start: List<Scrap> = each([], [("/a?b", false), (" ", false)])
-  markup = ["/", "//a", "ftp:", "data:", ".", ",", " ", "&#10;"].map(text => (text, false))
-  values = ["", "..", "/", "/a b", "a, b", "javascript:a"].map(text => (text, true))
-  for_each_link(start, markup + values, 4, scraps => {
+  choices = scraps_of(
+    ["/", "//a", "ftp:", "data:", ".", ",", " ", "&#10;"],
+    ["", "..", "/", "/a b", "a, b", "javascript:a"],
+  )
+  for_each_sequence(start, choices, 4, scraps => {
     source = source_of(scraps)
     expect (source, attribute_from("<a ping", source)) == (source, intended_ping(scraps))
   })

@@ -1,6 +1,6 @@
 // The address in a <meta> refresh is a link.
 import html
-import ./scraps { Scrap, attribute_from, for_each_link, pattern_of, source_of }
+import ./scraps { Scrap, attribute_from, for_each_sequence, pattern_of, scraps_of, source_of }
 import ./rendering { attribute_shown, shown }
 
 const script = "a value can't make, or be part of, a link that begins with javascript:"
@@ -62,9 +62,11 @@ fn intended_content(scraps: [Scrap]) -> Text? {
 test "a value in a refresh is its delay, or is as it would be in an href" {
   set_time_limit(120s)
   start = each("", "0", "0;url", "0;url=")
-  markup = ["1.", ";", ",", "\n", "uRL", "&#61;", "'", "//a", "data:"].map(text => (text, false))
-  values = ["", "5", "..", "url=", "/a b", "'a", "javascript:a"].map(text => (text, true))
-  for_each_link([(start, false)], markup + values, 4, scraps => {
+  choices = scraps_of(
+    ["1.", ";", ",", "\n", "uRL", "&#61;", "'", "//a", "data:"],
+    ["", "5", "..", "url=", "/a b", "'a", "javascript:a"],
+  )
+  for_each_sequence([(start, false)], choices, 4, scraps => {
     source = source_of(scraps)
     expect (source, attribute_from("<meta http-equiv=refresh content", source))
       == (source, intended_content(scraps))

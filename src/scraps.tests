@@ -1,16 +1,20 @@
-// Helpers that put attributes together from scraps of markup and data.
+// Helpers that put attributes and JSON strings together from scraps of markup and data.
 import html
 import ./origin { Problem }
 import ./rendering { page_of }
 
-// A run of a link, and whether it comes from the data.
+// A run of text, and whether it comes from the data.
 pub type Scrap = (Str, Bool)
 
-// Calls `check` with every link that has `start`, and then up to `size` of the scraps.
-pub fn for_each_link(start: [Scrap], scraps: [Scrap], size: Int, check: fn([Scrap])) {
+pub fn scraps_of(markup: [Str], values: [Str]) -> List<Scrap> {
+  markup.map(text => (text, false)) + values.map(text => (text, true))
+}
+
+// Calls `check` with every sequence that has `start`, and then up to `size` of the scraps.
+pub fn for_each_sequence(start: [Scrap], scraps: [Scrap], size: Int, check: fn([Scrap])) {
   check(start)
   if size == 0 { return }
-  for scrap in scraps { for_each_link(start + [scrap], scraps, size - 1, check) }
+  for scrap in scraps { for_each_sequence(start + [scrap], scraps, size - 1, check) }
 }
 
 // The template's text as a browser decodes it, with a `$` for each value.

@@ -1,5 +1,5 @@
 // Each address in a srcset is a link of its own.
-import ./scraps { Scrap, attribute_from, for_each_link, pattern_of, source_of }
+import ./scraps { Scrap, attribute_from, for_each_sequence, pattern_of, scraps_of, source_of }
 import ./rendering { attribute_shown, outcome_of, shown }
 
 const list = "a value can't be a list of pictures, or have a comma at either end, so use a loop"
@@ -86,9 +86,11 @@ fn intended_pictures(scraps: [Scrap]) -> List<Picture>? {
 test "a browser finds just the template's pictures, each as it would be in a src" {
   set_time_limit(120s)
   start = each("", "a ", "//a 1x,/")
-  markup = ["//a", "data:", ".", " ", "&#10;", ",", "&comma;", "(", ")"].map(text => (text, false))
-  values = ["", "1.5", "..", "/a b", "a,b", "a,", "a, b", "javascript:a"].map(text => (text, true))
-  for_each_link([(start, false)], markup + values, 4, scraps => {
+  choices = scraps_of(
+    ["//a", "data:", ".", " ", "&#10;", ",", "&comma;", "(", ")"],
+    ["", "1.5", "..", "/a b", "a,b", "a,", "a, b", "javascript:a"],
+  )
+  for_each_sequence([(start, false)], choices, 4, scraps => {
     source = source_of(scraps)
     found = attribute_from("<img srcset", source).map(srcset => pictures_in(srcset))
     expect (source, found) == (source, intended_pictures(scraps))

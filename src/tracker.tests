@@ -59,7 +59,7 @@ test "a value is refused in code" {
   ) fails :in_code_element("script")
 }
 
-table Scrap   | text: Str {
+table HtmlBit | text: Str {
   open        | "<"
   close       | ">"
   slash       | "/"
@@ -100,10 +100,10 @@ fn place_by_library(markup: Str) -> Place? {
   none
 }
 
-test "the tracker agrees with the library's tokenizer" (scraps: List<Scrap>) {
+test "the tracker agrees with the library's tokenizer" (bits: List<HtmlBit>) {
   var markup = ""
-  for scrap in scraps {
-    markup.add(scrap.text)
+  for bit in bits {
+    markup.add(bit.text)
     place = place_after(markup) catch refusal {
       if refusal is :in_comment | :in_code_element(_) { expect place_by_library(markup) is none }
       continue
