@@ -31,6 +31,8 @@ const post = [
   `{% endblock %}`,
 ]
 
+pub const build_blog = "build t site.plan --data d.json --out www/site"
+
 // The slug and the link are those of the last post.
 pub fn blog_data(slug: Str = "fish & chips", link: Str = "/a b", title: Str = "Home") -> Text {
   """

@@ -1,4 +1,6 @@
+import server/scenarios { CommandResult }
 import ./explain { explain }
+import ./main { run_page, with_site }
 import ./rendering { outcome_of, page_of, shown }
 
 const base = """
@@ -71,6 +73,21 @@ test "a string can come from a component, and its value from a fragment" {
 }
 
 const opening = `<script type="application/json">`
+
+test "a value is printed in a JSON string, and refused elsewhere in a script" with scenarios {
+  with_site(() => {
+    start = `<script type="application/json">["{{ name }}"`
+    data = `{"name": "Ann & Co"}`
+    expect run_page("{start}]</script>\n", data)
+      == CommandResult { stdout: `<script type="application/json">["Ann & Co"]</script>` + "\n" }
+
+    for rest in [`, {{ 4 }}]`, `, "\u00{{ 41 }}"]`, `]</script><script>let x = "{{ name }}"`] {
+      outcome = run_page("{start}\n{rest}</script>\n", data)
+      expect outcome.exit_code == 1 and outcome.stdout == ""
+      expect outcome.stderr.starts_with("stencil: a.html:2: a value ")
+    }
+  })
+}
 
 test "a value outside a string is refused, even a number" {
   before = each("", `{"a": "$", "b": "C:\\", "c": `, `"\u0"`, "'", `"a</script>` + opening)

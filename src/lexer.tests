@@ -1,4 +1,6 @@
-// The proofs begin with parsed templates. This tests the lines that the lexer gives them.
+// The proofs begin with parsed templates. This tests their lines and their comments.
+import server/scenarios
+import ./main { failure, run_page, with_site }
 import ./rendering { outcome_of, page_of }
 
 // Each `@` becomes the number of the line that it's on.
@@ -68,4 +70,19 @@ test "a page has all its author's text, or is refused where CSS looks like a com
   } else {
     expect outcome == "a" + parts.map(part => part.shown).join("")
   }
+}
+
+test "minified CSS can't swallow the page up to a later comment" with scenarios {
+  template = """
+    <style>@media print\{#nav\{display:none}}</style>
+    <h1>Hello</h1>
+    \{# note #}
+    <style>p\{margin:0}</style>
+    """
+  with_site(() => {
+    expect run_page(template) == failure(
+      1,
+      "a.html:1: this comment holds another \{#; if it isn't a comment, put it in `verbatim`",
+    )
+  })
 }
