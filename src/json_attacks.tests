@@ -3,8 +3,8 @@
 import json
 import html/scan
 import ./origin { Problem }
-import ./scraps { Scrap, for_each_sequence, scraps_of }
 import ./rendering { page_of }
+import ./scraps { Scrap, for_each_sequence, scraps_of }
 
 const opening = `<script type="application/json">`
 

@@ -34,7 +34,7 @@ test "a value in a JSON string gets JSON's escapes, and none of HTML's or a link
     """
 }
 
-test "it's explained as part of a JSON string" {
+test "a value is explained as part of a JSON string" {
   page = page_of([("a.html", post), ("base.html", base)], post_data)
   expect explain(page, :character(3, 16)).lines() == [
     `3:15 "Ann's \\\"Fish & Chips\\\""`,
@@ -150,7 +150,7 @@ test "a value can't end the script, or change where it ends" {
   expect shown("{opening}\"{source}\"</script>", value) == "{opening}\"{expected}\"</script>"
 }
 
-test "nor can it by being empty" {
+test "an empty value can't let the template end the script, or change where it ends" {
   (before, marker) = each(("", "</script>"), ("", "<!--"), ("<!-- ", "<script "), ("<!-- ", "-->"))
   for size in 0..=marker.size {
     template = "{opening}\n\"{before}{marker[..size]}${marker[size..]}--></script>"

@@ -122,7 +122,7 @@ test "every browser finds each value in the place that it was escaped for" (seed
   expect value_count >= 100  // Refusing everything won't do.
 }
 
-test "the same holds after any three settings" {
+test "every browser finds each value in its place after any three settings" {
   set_time_limit(120s)
   for first in settings {
     for second in settings {

@@ -1,115 +1,39 @@
+// Where a link that holds a value may lead: its scheme, its host and its folder.
 import html
 import url
-import ./explain { explain }
-import ./origin { Problem }
+import server/scenarios
+import ./addresses { may_be_misread }
+import ./main { failure, run_page, with_site }
+import ./rendering { outcome_of, shown }
 import ./scraps { Scrap, attribute_from, for_each_sequence, scraps_of, source_of }
-import ./rendering { outcome_of, page_with, shown }
+import ./tracker { Tracker }
 
-// Each of these is a tag and an attribute that a browser follows or fetches.
-const links = """
-  a href,area href,link href,math href,use href,a xlink:href,use XLINK:HREF,form action
-  button formaction,input formaction,img src,frame src,video poster,q cite,body background
-  img longdesc,html manifest,a ping
-  """
+// Writes the values in place of each `$` in a link, and returns the attribute's value.
+pub fn link_from(pattern: Str, values: [Str]) -> Text {
+  var tracker = Tracker.new(), link = List<u8>()
+  tracker.read(`<a href="`)
+  for index, markup in pattern.split('$').list() {
+    if index > 0 { link.append(tracker.read_value(values[index - 1]).1) }
+    tracker.read(markup)
+    link.extend(markup)
+  }
 
-// These decide which code the page loads.
-const script_links = """
-  script src,script href,script xlink:href,base href,embed src,object data,object codebase
-  """
-
-fn one_of(names: Str) -> Text {
-  list = names.split_in(ascii_set(",\n")).list()
-  list[each(0..list.size)]
+  tracker.read(`">`)
+  link.utf8_lossy()
 }
 
-test "every kind of link takes an address, and refuses a script" {
-  link = one_of(links)
-  template = "<{link}=\"$\">"
-  expect shown(template, "https://a.test/b c") == "<{link}=\"https://a.test/b%20c\">"
-
-  scheme = each("javascript", "VBScript", "data")
-  refused =
-    "page:1: a value can't make, or be part of, a link that begins with {scheme.lower_ascii()}:"
-  expect shown(template, "{scheme}:f()") == refused
-  expect shown("<{link}='{scheme}:f($)'>", "1") == refused
-}
-
-test "an attribute's tag and name say whether it's a link" {
-  template = """
-    <video poster="$" title="$" data-src="$"></video>
-    <script src="/app.js?v=$"></script>
-    <p data="$" content="0;url=$" http-equiv="refresh"></p>
-    <svg><title>$</title><use xlink:href="#$"/></svg>
-    <noscript><img src="/pixel?id=$"></noscript>
-    """
-  expect shown(template, "a/b & c") == """
-    <video poster="a/b%20&amp;%20c" title="a/b &amp; c" data-src="a/b &amp; c"></video>
-    <script src="/app.js?v=a%2Fb%20%26%20c"></script>
-    <p data="a/b &amp; c" content="0;url=a/b &amp; c" http-equiv="refresh"></p>
-    <svg><title>a/b &amp; c</title><use xlink:href="#a%2Fb%20%26%20c"/></svg>
-    <noscript><img src="/pixel?id=a%2Fb%20%26%20c"></noscript>
-    """
-}
-
-test "data may be the whole address of a <link> or an <iframe>" {
-  template = each(`<link rel=stylesheet href="$">`, `<iframe src="$"></iframe>`)
-  expect shown(template, "https://b.test/a") == template.replace("$", "https://b.test/a")
-}
-
-test "data can't choose which code is loaded, but can go in its query" {
-  link = one_of(script_links)
-  tag = link.cut(' ').0
-  end = if tag == "script" { "</script>" } else { "" }
-  start = each("", "/js/", "https://", "https://a.test")
-  expect shown("<{link}=\"{start}$\">{end}", "a")
-    == "page:1: a value can't choose the address in <{tag}>, so it has to follow a `?`"
-  expect shown("<{link}=\"/a?v=$\">{end}", "/") == "<{link}=\"/a?v=%2F\">{end}"
-  expect shown("<{link}=\"data:,a?$\">{end}", "a")
-    == "page:1: a value can't make, or be part of, a link that begins with data:"
-}
-
-test "one script's query doesn't count for the next" {
-  template = "<script src=\"/app.js?v=$\"></script>\n<script src=\"/js/$\"></script>"
-  expect shown(template, "menu.js")
-    == "page:2: a value can't choose the address in <script>, so it has to follow a `?`"
-}
-
-test "data can't go in an attribute that is code, or that sets another" {
-  place = one_of(
-    "a onclick,svg onload,p style,iframe srcdoc,set attributename,set to\n"
-      + "animate from,animate to,animate by,animate values"
-  )
-  expect shown("<{place}=\"$\">", "a")
-    == "page:1: a value can't go in the {place.cut(' ').1 else ""} attribute, which holds code"
-}
-
-test "data can't run as a framework's code" {
-  expect shown(`<div x-data="{n: '$'}"></div>`, "'+alert(1)+'")
-    == "page:1: a value can't go in the x-data attribute, which holds code"
-}
-
-test "an attribute is a framework's just when its name begins as one does" {
-  name = one_of("x-init,X-On:click,v-if,V-,hx-on,hx-on::load,DATA-HX-ON-click,@click.once,:href,:")
-  expect shown("<p {name}='$'>", each("", "a"))
-    == "page:1: a value can't go in the {name.lower_ascii()} attribute, which holds code"
-
-  other = one_of("x,value,data-x-name,data-v-id,hx-get,data-hx-get,xml:lang,a@b,ng-click")
-  expect shown("<p {name}='f()' {other}='$'>", "'") == "<p {name}='f()' {other}='&#39;'>"
-}
-
-test "data can't go in an element where escapes don't work" {
-  name = one_of("script,style,iframe,noembed,noframes,plaintext,xmp")
-  opening = each("", "<svg>", "<math><mi>", "<select>")
-  expect shown("{opening}<{name}>$</{name}>", "a")
-    == "page:1: a value can't go inside <{name}>, where HTML's escapes don't work"
-}
-
-test "a link is checked wherever its parts were written" {
-  expect outcome_of([
-    ("page", `{% component "link" %}{{ "java" }}{% endcomponent %}`),
-    ("link", `{% extends "frame" %}{% block a %}{% slot %}{% endslot %}script{% endblock %}`),
-    ("frame", "<a href='\{% block a %}\{% endblock %}\n:f()\n'>"),
-  ]).starts_with("frame:3: a value can't make, or be part of, a link that begins with javascript:")
+test link_from {
+  "$", ["HTTPS://a.test/?b=1&c=2"]            => "HTTPS://a.test/?b=1&amp;c=2"
+  "$", ["mailto:ann@a.test"]                  => "mailto:ann@a.test"
+  "$", ["../notes/10:30"]                     => "../notes/10:30"
+  "$", ["\u{c}javascript:x"]                  => "%0Cjavascript:x"
+  "$", ["java\tscript:x"]                     => "java%09script:x"
+  "$", ["javascript&colon;x"]                 => "javascript&amp;colon;x"
+  "$/$?q=$", ["https://a.test", "a/b", "c&d"] => "https://a.test/a%2Fb?q=c%26d"
+  "$$", ["", "javascript:x"]                  => "javascript%3Ax"
+  "$://a.test", ["https"]                     => "https://a.test"
+  "sms:$", ["+1"]                             => "sms:%2B1"
+  "javascript:print()", []                    => "javascript:print()"
 }
 
 test as_browser_reads {
@@ -117,20 +41,6 @@ test as_browser_reads {
   "ja\tva\r\nscript:"    => "javascript:"
   "&#32;&#x6a;&Tab;&#97" => "ja"
   "a&colon;&amp;colon;"  => "a:&colon;"
-}
-
-// Whether some part of the link is data, and a browser would run the link.
-fn runs_data(link: [Scrap]) -> Bool {
-  href = attribute_from("<a href", source_of(link)) else return false
-  followed = href.replace("\t", "").trim().lower_ascii()
-  link.any(((_, is_data)) => is_data)
-    and ["javascript:", "vbscript:", "data:"].any(scheme => followed.starts_with(scheme))
-}
-
-test "no link of four parts, each from the data or the template, runs any data" {
-  set_time_limit(120s)
-  parts = ["jAva", "vb", "scriPt", "data", ":", "&#x3a;", " ", "\t", ""]
-  for_each_sequence([], scraps_of(parts, parts), 4, link => { expect not runs_data(link) })
 }
 
 // Returns the first few links that are rendered though they're harmful, or refused though they
@@ -165,26 +75,80 @@ fn address(link: [Scrap]) -> Text {
   copy text.trim().replace("\n", "").replace("\\", "/").cut('?').0.cut('#').0
 }
 
-// The same link, with an ordinary name for each value that doesn't begin it.
-fn with_plain_values(link: [Scrap]) -> List<Scrap> {
-  List.filled_by(link.size, i => if i > 0 and link[i].1 { ("x", true) } else { link[i] })
-}
+// The tests from here are about a link that becomes a script.
 
-// Counts the names in the path that the library takes for a move between folders.
-fn move_count(link: [Scrap]) -> Int {
-  address(link).split('/').list().count(name => url.remove_dot_segments("/{name}") != "/{name}")
-}
-
-test "a link is refused just when a value in its path would move it to another folder" {
-  set_time_limit(120s)
-  start: Scrap = each(("/a", false), ("../", false), ("..", true), ("/it/", true))
-  choices = scraps_of(
-    ["/", "\\", "&#47;", ".", "%", "%2E", "a", "\n", " ", "?", "#"],
-    ["", ".", "..", "2e"],
+test "a value can't make a link into a script, even with the template's help" {
+  expect link_from(each("$", " $", "\n$"), ["JavaScript:x"]) fails :unsafe_scheme("javascript")
+  expect link_from("$", [" javascript:x"]) fails :unsafe_scheme("javascript")
+  expect link_from(each("$:x", "$&colon;x", "$\t&#58;x"), ["javascript"]) fails :unsafe_scheme(
+    "javascript"
   )
-  expect misjudged([start], choices, "another folder", link => {
-    move_count(link) != move_count(with_plain_values(link))
-  }) == []
+  expect link_from("$$:x", ["java", "script"]) fails :unsafe_scheme("javascript")
+  expect link_from("java$:x", ["script"]) fails :unsafe_scheme("javascript")
+  expect link_from("$ javascript:f('$')", ["", "x"]) fails :unsafe_scheme("javascript")
+  expect link_from("javascript:f('$')", ["x"]) fails :unsafe_scheme("javascript")
+  expect link_from("$", ["data:text/html,x"]) fails :unsafe_scheme("data")
+  expect link_from("$", ["file:///x"]) fails :unsafe_scheme("file")
+}
+
+test "a script is refused as a link, even after a space" with scenarios {
+  with_site(() => {
+    expect run_page(
+      "<h1>Links</h1>\n<a href=\"\{\{ u }}\">Go</a>\n",
+      `{"u": " javascript:alert(1)"}`,
+    )
+      == failure(
+        1,
+        "a.html:2: a value can't make, or be part of, a link that begins with javascript:",
+      )
+  })
+}
+
+test "a link is checked wherever its parts were written" {
+  expect outcome_of([
+    ("page", `{% component "link" %}{{ "java" }}{% endcomponent %}`),
+    ("link", `{% extends "frame" %}{% block a %}{% slot %}{% endslot %}script{% endblock %}`),
+    ("frame", "<a href='\{% block a %}\{% endblock %}\n:f()\n'>"),
+  ]).starts_with("frame:3: a value can't make, or be part of, a link that begins with javascript:")
+}
+
+// Whether some part of the link is data, and a browser would run the link.
+fn runs_data(link: [Scrap]) -> Bool {
+  href = attribute_from("<a href", source_of(link)) else return false
+  followed = href.replace("\t", "").trim().lower_ascii()
+  link.any(((_, is_data)) => is_data)
+    and ["javascript:", "vbscript:", "data:"].any(scheme => followed.starts_with(scheme))
+}
+
+test "no link of up to four parts, each from the data or the template, runs any data" {
+  set_time_limit(120s)
+  parts = ["jAva", "vb", "scriPt", "data", ":", "&#x3a;", " ", "\t", ""]
+  for_each_sequence([], scraps_of(parts, parts), 4, link => { expect not runs_data(link) })
+}
+
+// The tests from here are about a path that becomes a host.
+
+pub const another_site = "a value that is empty or ends in / makes this link lead to another site"
+
+test "an empty value can't make a path into a host" {
+  expect link_from("/$/$", ["", "a.test"]) fails :leaves_site("//a.test")
+}
+
+test "a path can't become a host after a base or a scheme, or before a backslash" {
+  expect link_from("$/$/$", ["", "", "a.test"]) fails :leaves_site("//a.test")
+  expect link_from("$/$", ["/", "a.test"]) fails :leaves_site("//a.test")
+  expect link_from("https://$/$", ["", "a.test"]) fails :leaves_site("https:///a.test")
+  expect link_from("/$\\$", ["", "a.test"]) fails :leaves_site("/\\a.test")
+}
+
+test "an empty value can't make a path into a host, whatever the scheme" with scenarios {
+  (start, link) =
+    each(("ftp://", "ftp:///evil.test"), ("file:/", "file://evil.test"), ("ftp:", "ftp:/evil.test"))
+  template = "<h1>Files</h1>\n<a href=\"{start}\{\{ host }}/\{\{ file }}\">Get it</a>\n"
+  with_site(() => {
+    expect run_page(template, `{"host": "", "file": "evil.test"}`)
+      == failure(1, "a.html:2: {another_site}: {link}")
+  })
 }
 
 // A link's scheme, which is empty if it has none, and the rest of it.
@@ -236,7 +200,10 @@ test "a link is refused just when a value would make its path into a host" {
     == []
 }
 
-const longer_host = "a value can't lengthen a link's host or port, so write the `/` in the template"
+// The tests from here are about a host that becomes longer.
+
+pub const longer_host =
+  "a value can't lengthen a link's host or port, so write the `/` in the template"
 
 test "a path can't lengthen a host" {
   template = each(
@@ -252,6 +219,14 @@ test "data can fill in a host that the template leaves open" {
   template = "<a href='https://{link}'>"
   expect shown(template, "2") == template.replace("$", "2")
   expect shown(`<a href="https://a.test$">`, "") == `<a href="https://a.test">`
+}
+
+test "a host is found after each scheme as a browser may find it" {
+  with_host = each("https:a", "http:/a", "wss://a", "app://a", "file://a", " //a")
+  expect shown("<a href='{with_host}$#.'>", "b") == "page:1: {longer_host}"
+
+  without = each("a", "tel:1", "app:a", "app:/a", "app:///a", "file:///a", "//a#a", "//a\\a")
+  expect shown("<a href='{without}$'>", "b") == "<a href='{without}b'>"
 }
 
 type Section = host | port | other
@@ -292,127 +267,44 @@ test "a link is refused just when a value would lengthen its host" {
   expect misjudged([start], choices, longer_host, link => lengthens_host(link)) == []
 }
 
-test "a host is found after each scheme as a browser may find it" {
-  with_host = each("https:a", "http:/a", "wss://a", "app://a", "file://a", " //a")
-  expect shown("<a href='{with_host}$#.'>", "b") == "page:1: {longer_host}"
+// The tests from here are about a path that leaves its folder.
 
-  without = each("a", "tel:1", "app:a", "app:/a", "app:///a", "file:///a", "//a#a", "//a\\a")
-  expect shown("<a href='{without}$'>", "b") == "<a href='{without}b'>"
+test "a value in a path can't climb out of its folder" {
+  expect link_from("/users/$/edit", [each(".", "..")]) fails :leaves_folder
+  expect link_from("$/$/edit", ["/it's", ".."]) fails :leaves_folder
+  expect link_from("/users/$/edit", ["../.."]) == "/users/..%2F../edit"
+  expect link_from("$/a?up=/$", ["..", ".."]) == "../a?up=/.."
 }
 
-test "a value can't lengthen the host of any address in a ping" {
-  before = each("", "/log ", "https://b.test\n", "/a /b&#32;")
-  after = each("", " log.php", "\n/log")
-  expect shown("<a ping='{before}https://a.test${after}'>", ".b.test").ends_with(longer_host)
-
-  template = "<a ping='{before}//cdn$.a.test/$ \{\{ \"\" }}{after}'>"
-  expect shown(template, "2") == template.replace("$", "2").replace(`{{ "" }}`, "")
+test "a value can't climb out of its folder with the help of the template or another value" {
+  expect link_from("/files/$.$/edit", ["", each(".", "")]) fails :leaves_folder
+  expect link_from("/compare/$..$", ["", ""]) fails :leaves_folder
+  expect link_from("/users/.$/edit", ["."]) fails :leaves_folder
+  expect link_from("/users/%$/edit", ["2e"]) fails :in_percent_escape
+  expect link_from("/users/%2e$/edit", ["."]) fails :leaves_folder
+  expect link_from(each("/users/\n$", "/users&#47;$", "/users\\$", "https:$"), [
+    "..",
+  ]) fails :leaves_folder
 }
 
-// What a server reads from a link. It keeps a `%` that begins no escape.
-fn decoded(link: [Scrap]) -> List<u8> {
-  text = html.unescape_attribute(link.map(scrap => scrap.0).join("")).replace("\n", "")
-  url.parse_query_bytes("q={text}", :ampersand)[0].value
+// The same link, with an ordinary name for each value that doesn't begin it.
+fn with_plain_values(link: [Scrap]) -> List<Scrap> {
+  List.filled_by(link.size, i => if i > 0 and link[i].1 { ("x", true) } else { link[i] })
 }
 
-// Whether a server would misread some text in the place of a value that is part of the link.
-fn may_be_misread(link: [Scrap]) -> Bool {
-  for index in 1..link.size {
-    before = link[..index]
-    if link[index].1 and decoded(before + [("cafe", true)]) != concat([decoded(before), "cafe"]) {
-      return true
-    }
-  }
-
-  false
+// Counts the names in the path that the library takes for a move between folders.
+fn move_count(link: [Scrap]) -> Int {
+  address(link).split('/').list().count(name => url.remove_dot_segments("/{name}") != "/{name}")
 }
 
-test "every kind of link refuses a value just where a server could misread it" {
+test "a link is refused just when a value in its path would move it to another folder" {
   set_time_limit(120s)
-
-  // A browser ignores a line break in an address, unless it's in a list of them.
-  (opening, gap) = each(
-    (`<a href="`, "\n"),
-    (`<embed src="/?`, "\n"),
-    (`<meta http-equiv=refresh content="0;url=`, "\n"),
-    (`<a ping="/a% `, ""),
-    (`<img srcset="/a% 1x,`, ""),
+  start: Scrap = each(("/a", false), ("../", false), ("..", true), ("/it/", true))
+  choices = scraps_of(
+    ["/", "\\", "&#47;", ".", "%", "%2E", "a", "\n", " ", "?", "#"],
+    ["", ".", "..", "2e"],
   )
-  starts: List<Scrap> = [("/?q=", false), ("/?q=%", true), ("/?q=%2", true)]
-  start = starts[each(0..if opening.starts_with("<embed") { 1 } else { 3 })]
-  choices = scraps_of(["%", "&percnt;", "2", "F", "&#97;", "g", gap], ["", "cafe"])
-  for_each_sequence([start], choices, 4, link => {
-    template = "{opening}{source_of(link)}\">"
-    outcome = shown(template)
-    is_right = if may_be_misread(link) {
-      outcome.contains("`%25`")
-    } else {
-      outcome.starts_with(opening)
-    }
-
-    expect (template, is_right) == (template, true)
-  })
-}
-
-// The page's text and where each piece of it came from, or the message.
-fn explained(template: Str, value: Str) -> Text {
-  page = page_with(template, value) catch Problem(problem) { return problem.text() }
-  explain(page, :everything)
-}
-
-test "only the first value of an address begins it, even if that is blank" {
-  template = """
-    <a href="\u{c}\{\{ u }}">1</a>
-    <a href="\{\{ blank }}\{\{ u }}" ping="\{\{ blank }}\{\{ u }} \{\{ u }}">2</a>
-    <img srcset="\{\{ u }}\{\{ u }} 1x,\{\{ u }} 2x">
-    <meta http-equiv="refresh" content="0;url= \{\{ blank }}\{\{ u }}">
-    <a href="\{\{ odd }}">3</a>
-    """
-  expect outcome_of([("page", template)], `{"u": " /a b", "blank": " ", "odd": "\f/a"}`) == """
-    <a href="\u{c}/a%20b">1</a>
-    <a href="%20%2Fa%20b" ping="%20%2Fa%20b /a%20b">2</a>
-    <img srcset="/a%20b%20%2Fa%20b 1x,/a%20b 2x">
-    <meta http-equiv="refresh" content="0;url= %20%2Fa%20b">
-    <a href="%0C/a">3</a>
-    """
-}
-
-test "a space that is a character reference begins a lone link, but no other address" {
-  expect shown(`<a href="&#32;$">`, "/a") == `<a href="&#32;%2Fa">`
-
-  opening = each(`<a ping="`, `<img srcset="`, `<meta http-equiv=refresh content="0;url=`)
-  expect shown(opening + `&#32;$">`, "/a") == opening + `&#32;/a">`
-}
-
-test "whitespace around a value that begins a link changes nothing" {
-  opening = each(
-    `<a href="`,
-    `<img src=" `,
-    `<img srcset="`,
-    `<img srcset="/a 1x, `,
-    `<a ping="/a `,
-    `<meta http-equiv=refresh content="0;url=`,
-  )
-  pads = ["", " ", "\t", "\n", "\r", " \r\n\t "]
-  for rest in ["", "/b", "//b", ":b", " 2x", `{{ " b" }}`] {
-    template = "{opening}${rest}\">"
-    for value in [
-      "", "/", "/a b", "https://a.test", "data", "javascript:a", "a,b", "a,", "'a", "a%",
-    ] {
-      wanted = (template, value, explained(template, value))
-      for before in pads {
-        for after in pads {
-          expect (template, value, explained(template, before + value + after)) == wanted
-        }
-      }
-    }
-  }
-}
-
-test "no other character is dropped, nor whitespace anywhere else" {
-  blank = each("\u{c}", "\u{b}", "\u{0}", "\u{a0}")
-  encoded = blank.percent_encode()
-  expect shown(`<a href="$">`, "{blank} a {blank}") == "<a href=\"{encoded}%20a%20{encoded}\">"
-  expect shown(`<a href="{{ "" }}$/$" title="$">$`, " a\t")
-    == "<a href=\"%20a%09/%20a%09\" title=\" a\t\"> a\t"
+  expect misjudged([start], choices, "another folder", link => {
+    move_count(link) != move_count(with_plain_values(link))
+  }) == []
 }

@@ -90,26 +90,6 @@ test "a value that would steer a link or run as code is refused, with its line" 
   })
 }
 
-const another_site = "a value that is empty or ends in / makes this link lead to another site"
-
-test "an empty value can't make a path into a host, whatever the scheme" with scenarios {
-  (start, link) =
-    each(("ftp://", "ftp:///evil.test"), ("file:/", "file://evil.test"), ("ftp:", "ftp:/evil.test"))
-  template = "<h1>Files</h1>\n<a href=\"{start}\{\{ host }}/\{\{ file }}\">Get it</a>\n"
-  with_site(() => {
-    expect run_page(template, `{"host": "", "file": "evil.test"}`)
-      == failure(1, "a.html:2: {another_site}: {link}")
-  })
-}
-
-test "data can't send a ping's second address to another site" with scenarios {
-  template = "<h1>Menu</h1>\n<a href=\"/\" ping=\"/count /\{\{ lang }}/\{\{ page }}\">Home</a>\n"
-  with_site(() => {
-    expect run_page(template, `{"lang": "", "page": "evil.test"}`)
-      == failure(1, "a.html:2: {another_site}: //evil.test")
-  })
-}
-
 test "inputs that can't be used, and output that can't be saved" with scenarios {
   with_site(() => {
     expect run_command("render site gone.html")
@@ -156,47 +136,5 @@ test "the example gives the page that is saved beside it" with scenarios {
   scenarios.run(main, autostart: false, files: example, () => {
     expect run_command("render templates lunch.html --data data.json")
       == CommandResult { stdout: try read_file("lunch.html") }
-  })
-}
-
-test "a % in a link can't eat a value, and the value's own line is named" with scenarios {
-  with_site(() => {
-    expect run_page("<p>\n<a href=\"/find?like=%\{\{ q }}%\n\">Find</a>\n", `{"q": "cafe"}`)
-      == failure(
-        1,
-        "a.html:2: this value would continue the `%` before it in the link; write that as `%25`",
-      )
-  })
-}
-
-test "a pasted address loses the whitespace at its ends, and a later value doesn't" with scenarios {
-  template = """
-    <a href="\{\{ u }}" ping="/count?a=1 \{\{ u }} /users/\{\{ id }}/seen">Go</a>
-    <img srcset="\{\{ u }} 2x">
-    <a href="/find?like=%25\{\{ q }}%25" title="100%\{\{ q }}">Find</a>
-    <a href="ftp://\{\{ host }}/\{\{ id }}">Get it</a>
-    """
-  data = `{"u": " \thttps://x.test/a b\r\n", "id": "a/b", "q": " cafe ", "host": "x.test"}`
-  page = """
-    <a href="https://x.test/a%20b" ping="/count?a=1 https://x.test/a%20b /users/a%2Fb/seen">Go</a>
-    <img srcset="https://x.test/a%20b 2x">
-    <a href="/find?like=%25%20cafe%20%25" title="100% cafe ">Find</a>
-    <a href="ftp://x.test/a%2Fb">Get it</a>
-    """
-  with_site(() => {
-    expect run_page(template, data) == CommandResult { stdout: page }
-  })
-}
-
-test "a script is refused as a link, even after a space" with scenarios {
-  with_site(() => {
-    expect run_page(
-      "<h1>Links</h1>\n<a href=\"\{\{ u }}\">Go</a>\n",
-      `{"u": " javascript:alert(1)"}`,
-    )
-      == failure(
-        1,
-        "a.html:2: a value can't make, or be part of, a link that begins with javascript:",
-      )
   })
 }

@@ -1,7 +1,7 @@
 // The address in a <meta> refresh is a link.
 import html
-import ./scraps { Scrap, attribute_from, for_each_sequence, pattern_of, scraps_of, source_of }
 import ./rendering { attribute_shown, shown }
+import ./scraps { Scrap, attribute_from, for_each_sequence, pattern_of, scraps_of, source_of }
 
 const script = "a value can't make, or be part of, a link that begins with javascript:"
 const stray = "a value in a refresh has to be the delay, in digits, or follow `url=`"

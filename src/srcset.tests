@@ -1,6 +1,6 @@
 // Each address in a srcset is a link of its own.
-import ./scraps { Scrap, attribute_from, for_each_sequence, pattern_of, scraps_of, source_of }
 import ./rendering { attribute_shown, outcome_of, shown }
+import ./scraps { Scrap, attribute_from, for_each_sequence, pattern_of, scraps_of, source_of }
 
 const list = "a value can't be a list of pictures, or have a comma at either end, so use a loop"
 const empty = "a value can't leave a picture's address empty, or with a comma at either end"
