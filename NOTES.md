@@ -56,9 +56,8 @@ None.
   ends a `<plaintext>`, so a page can't have one.
 - Outside JSON, a value can't directly follow an unfinished `&…`, which it could turn into a character
   reference.
-- A value is refused in `style`, `srcdoc` and any attribute that begins with `on`, in what SVG's
-  `<set>` and `<animate>` assign, and inside `<iframe>`, `<noembed>`, `<noframes>`, `<plaintext>` and
-  `<xmp>`.
+- A value is refused in what SVG's `<set>` and `<animate>` assign, and inside `<iframe>`, `<noembed>`,
+  `<noframes>`, `<plaintext>` and `<xmp>`.
 - No value can follow a `</noscript>` that is inside a tag, a comment or another element's text. In
   a `<noscript>`, a value also can't directly follow the start of that end tag, such as `<`.
 - Where it isn't certain that a `<title>`, `<textarea>`, `<script>`, `<style>` or the like is read
@@ -94,7 +93,6 @@ None.
 - An empty value can't be a refresh's delay. Only a `url=` that comes before the address counts, so a
   value is refused in `0;/go?url={{ to }}`. Outside a `<meta>`, `http-equiv` is an ordinary
   attribute.
-- Data may be the whole address of a `<link>` or an `<iframe>`.
 
 ### JSON scripts
 - A script holds JSON if its first `type` attribute, once decoded, is just `application/ld+json` or
