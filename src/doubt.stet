@@ -1,4 +1,4 @@
-// Watches the parts of a page that a browser may read in another way than the tracker does.
+// Watches the parts of a page that a browser may read in another way than the tokenizer does.
 //
 // Both readings nearly always end such a part at the same byte, and then no harm is done. If they
 // might not, the part is disputed. Nobody knows where a later value would land, so it's refused.
@@ -6,7 +6,7 @@
 pub type Doubts {
   doubted: Text? = none,  // the open part that may be markup, though it's being read as text
   tag_count: Size = 0,    // how many tags and comments would have begun in it
-  // With scripts on, a <noscript> holds only text. The tracker reads its tags, as a browser does
+  // With scripts on, a <noscript> holds only text. The tokenizer reads its tags, as a browser does
   // with scripts off. Inside one, this is how many bytes of `</noscript` have just been read.
   noscript_progress: Size? = none,
   disputed: Text? = none,  // the first part that the readings may end in different places
@@ -16,13 +16,13 @@ const noscript_end = "</noscript"
 
 pub fn Doubts.new() -> Doubts { Doubts {} }
 
-// Begins a part, such as a <title>, that the tracker reads as text but a browser may not.
+// Begins a part, such as a <title>, that the tokenizer reads as text but a browser may not.
 pub fn Doubts.begin_text(edit self, take part: Text) {
   @doubted = part
   @tag_count = 0
 }
 
-// Ends a part that the tracker has read as text. Its own end tag is the only tag that it may have.
+// Ends a part that has been read as text. Its own end tag is the only tag that it may have.
 pub fn Doubts.end_text(edit self) {
   if @doubted.take() is some(part) and @tag_count > 1 { @dispute(part) }
 }
