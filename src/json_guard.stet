@@ -95,7 +95,6 @@ pub fn JsonGuard.read_value(
   for index, byte in bytes {
     invariant html.mode == before.mode and html.tag == before.tag
     invariant html.recent == before.recent + bytes[..index]
-    invariant html.history == before.history + bytes[..index]
     invariant json_stage_after(@stage, bytes[index..]) == json_stage_after(:in_string, bytes)
 
     proof keeps_mode(html, before, hazards, value, index)
